@@ -1,0 +1,19 @@
+# Notes
+
+## Open questions about the spec
+- Is "one fixed length" one length for each ride, or one for all puzzles? Here it's one for each
+  ride, so that solving one puzzle doesn't give away the next one's length.
+- How much is "clearly measurable"? Here it's 5 mm on the printed page, as rule 3 says.
+
+## Rules that must always hold
+1. The trails come from one bicycle. Its rear wheel always points at its front wheel, a fixed
+   distance away.
+2. The answer in the key passes the ruler test on the trails as they're printed, and no other choice
+   does.
+3. Each of the other three choices fails clearly. Whatever length I try, from 0 to 100 mm, the ruler
+   somewhere ends at least 5 mm from the trail that it should touch.
+4. Only the shape of the trails gives the answer away. I never see where a trail starts or stops,
+   and the colors, the letters and the file's source tell me nothing.
+5. The key's numbers are what my own ruler would read. They're equal in the true direction, and
+   plainly unequal in the other.
+6. A puzzle's number always gives the same puzzle, and the key that belongs to it.
