@@ -1,0 +1,114 @@
+// The ruler test. It sees only the printed trails, as the science club does.
+//
+// Suppose that one trail is the rear wheel's, and that the rider went one way along it. Then a
+// ruler laid along that trail, anywhere, has to touch the other trail one bicycle length ahead.
+import ./ride { Point }
+import ./trail { Trail }
+
+// The longest bicycle that's tried, in millimeters. The puzzle sheet gives this limit.
+pub const ruler_length = 100
+
+// These are in hundredths of a millimeter. Only whole millimeters of length are tried, and a length
+// between two of them can come half a millimeter closer, so a clear miss is 5 mm plus that half.
+const touching = 10
+const clear_miss = 550
+
+pub table Letter | text: Str {
+  a              | "A"
+  b              | "B"
+}
+
+pub table Direction | text: Str       | sign: F64 {
+  rightward         | "left to right" | 1.0
+  leftward          | "right to left" | -1.0
+}
+
+pub fn Letter.other(self) -> Letter {
+  if self is :a { :b } else { :a }
+}
+
+pub fn Direction.opposite(self) -> Direction {
+  if self is :rightward { :leftward } else { :rightward }
+}
+
+// A possible answer: which trail the front wheel left, and which way the rider went.
+pub data Choice { front: Letter, direction: Direction }
+
+pub fn Choice.reversed(self) -> Choice { Choice { ..self, direction: @direction.opposite() } }
+
+pub fn Choice.swapped(self) -> Choice { Choice { ..self, front: @front.other() } }
+
+// All that the puzzle shows.
+pub data Tracks { a: Trail, b: Trail }
+
+pub fn Tracks.trail(self, letter: Letter) -> read Trail {
+  if letter is :a { @a } else { @b }
+}
+
+// A ruler with its zero at `from`. `toward` is a unit vector.
+pub data Ruler { from: Point, toward: Point }
+
+pub fn Ruler.mark(self, length: F64) -> Point { @from + @toward * length }
+
+// Lays a ruler at every inner point of the trail that the choice gives to the rear wheel.
+pub fn Tracks.rulers(self, choice: Choice) -> List<Ruler> {
+  rear = @trail(choice.front.other())
+  List.filled_by(rear.points.size - 2, i => {
+    Ruler { from: rear.points[i + 1], toward: rear.tangent(i + 1) * choice.direction.sign }
+  })
+}
+
+// Returns how far the ruler's mark at `length` is from the trail, in hundredths of a millimeter.
+// The trail might run anywhere outside the picture, so the picture's edge counts as trail too.
+pub fn Ruler.miss(self, length: Int, front: Trail) -> Int {
+  mark = @mark(F64(length))
+  distance = min(front.distance_to(mark), trail.distance_to_edge(mark))
+  (distance * 100.0).to_int() else panic("a distance in the picture is finite")
+}
+
+// Whether a bicycle of this length explains every one of the rulers.
+pub fn passes(rulers: [Ruler], front: Trail, length: Int) -> Bool {
+  claim result == every ruler in rulers { ruler.miss(length, front) <= 10 }
+
+  rulers.all(ruler => ruler.miss(length, front) <= touching)
+}
+
+// Whether these rulers rule out a bicycle of every length. Any place where a ruler meets the trail
+// counts in the choice's favor, and not just the first.
+pub fn fails_clearly(rulers: [Ruler], front: Trail) -> Bool {
+  claim result == every length in 0..=100 {
+    any ruler in rulers { ruler.miss(length, front) >= 550 }
+  }
+
+  for length in 0..=ruler_length {
+    if not rulers.any(ruler => ruler.miss(length, front) >= clear_miss) { return false }
+  }
+
+  true
+}
+
+// Whether the answer passes the ruler test with this length, and the other three fail it clearly.
+pub fn Tracks.has_only_answer(self, answer: Choice, length: Int) -> Bool {
+  // No second answer could be defended, with a bicycle of any length.
+  claim if result {
+    every choice: Choice {
+      if choice != answer {
+        every other_length in 0..=100 {
+          not passes(@rulers(choice), @trail(choice.front), other_length)
+        }
+      }
+    }
+  }
+
+  claim result == every choice: Choice {
+    if choice == answer {
+      passes(@rulers(choice), @trail(choice.front), length)
+    } else {
+      fails_clearly(@rulers(choice), @trail(choice.front))
+    }
+  }
+
+  wrong_choices = [answer.reversed(), answer.swapped(), answer.swapped().reversed()]
+  passes(@rulers(answer), @trail(answer.front), length)
+    and wrong_choices.all(choice => fails_clearly(@rulers(choice), @trail(choice.front)))
+}
