@@ -1,0 +1,53 @@
+// Turns a puzzle's number into a puzzle, by trying rides until one has a single clear answer.
+import random
+import ./ride { Route, Wheelbase }
+import ./ruler { Choice, Tracks }
+import ./trail
+
+pub type Number = Int where it >= 0
+
+pub type Puzzle {
+  pub readonly number: Number,
+  pub readonly tracks: Tracks,
+  pub readonly answer: Choice,
+  pub readonly wheelbase: Wheelbase,
+}
+  claim @tracks.has_only_answer(@answer, @wheelbase)
+
+const loop_chance = 0.4
+
+pub fn make(number: Number) -> Puzzle {
+  claim result.number == number
+
+  // These are chosen before any ride is discarded, so that discarding can't favor one of them.
+  var rng = random.new(number)
+  answer = Choice {
+    front: if rng.chance(0.5) { :a } else { :b },
+    direction: if rng.chance(0.5) { :rightward } else { :leftward },
+  }
+
+  route: Route = if rng.chance(loop_chance) { :loop_once } else { :weave }
+
+  loop {
+    whole_ride = ride.invent(edit rng, route) else continue
+    cropped = trail.crop(whole_ride) else continue
+    tracks = disguise(cropped, answer)
+    wheelbase = whole_ride.wheelbase
+    if tracks.has_only_answer(answer, wheelbase) {
+      return Puzzle { number, tracks, answer, wheelbase }
+    }
+  }
+}
+
+// Mirrors and letters a ride to the right, so that it has this answer.
+fn disguise(cropped: trail.Cropped, answer: Choice) -> Tracks {
+  (front, rear) = match answer.direction {
+    :rightward => (cropped.front, cropped.rear)
+    :leftward => (cropped.front.mirrored(), cropped.rear.mirrored())
+  }
+
+  match answer.front {
+    :a => Tracks { a: front, b: rear }
+    :b => Tracks { a: rear, b: front }
+  }
+}
