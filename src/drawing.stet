@@ -1,0 +1,98 @@
+// The parts of the SVG that the puzzle and its key share. One unit is one millimeter.
+import markup
+import ./ride { Point }
+import ./ruler { Letter, Tracks }
+import ./trail { Trail, picture_height, picture_width }
+
+// A landscape page of this size fits both A4 and US Letter without scaling.
+const page_width = 279
+const page_height = 210
+
+// Where the picture's top left corner is on the page.
+pub const picture_left = 14.5
+pub const picture_top = 27.0
+
+const letter_radius = 2.8
+
+// One paint is dark and the other light, so that they still differ when printed in gray.
+table paint(letter: Letter) -> Str {
+  :a => "#2456a6"
+  :b => "#f5b02e"
+}
+
+table ink_on_paint(letter: Letter) -> Str {
+  :a => "#ffffff"
+  :b => "#23262d"
+}
+
+// Three places keep a trail's slope exact enough to measure from the file.
+pub fn mm(length: F64) -> Text {
+  digits = length.to_fixed(3)
+
+  // Mirroring can leave a trail a hair outside the picture, and the sign would give that away.
+  if digits == "-0.000" { "0" } else { digits.trim_end_chars("0").trim_suffix(".") }
+}
+
+pub fn page(title: Str, subtitle: Str, corner_note: Str, body: Html) -> Html {
+  """
+    <svg xmlns="http://www.w3.org/2000/svg" width="{page_width}mm" height="{page_height}mm" viewBox="0 0 {page_width} {page_height}" font-family="Helvetica, Arial, sans-serif" font-size="3.6" fill="#23262d">
+    <title>{title} ({corner_note})</title>
+    <rect width="{page_width}" height="{page_height}" fill="#ffffff"/>
+    <text x="14.5" y="16" font-size="8" font-weight="bold">{title}</text>
+    <text x="14.5" y="23">{subtitle}</text>
+    <text x="264.5" y="16" font-size="4.2" text-anchor="end">{corner_note}</text>
+    {body}
+    </svg>
+
+    """
+}
+
+// Draws the trails with the picture's top left corner at the origin.
+pub fn picture(tracks: Tracks) -> Html {
+  (width, height) = (mm(picture_width), mm(picture_height))
+  """
+    <rect width="{width}" height="{height}" fill="#f6f3ec"/>
+    <svg width="{width}" height="{height}">
+    {painted(tracks.b, :b)}
+    {painted(tracks.a, :a)}
+    </svg>
+    <rect width="{width}" height="{height}" fill="none" stroke="#8a8578" stroke-width="0.3"/>
+    """
+}
+
+// The square caps reach past the picture's edge, which cuts them off flush.
+fn painted(trail: Trail, letter: Letter) -> Html {
+  points = trail.points.map(point => "{mm(point.x)},{mm(point.y)}").join(" ")
+  """
+    <polyline id="trail-{letter.name}" fill="none" stroke="{paint(letter)}" stroke-width="1.3" stroke-linecap="square" stroke-linejoin="round" points="{points}"/>
+    """
+}
+
+// Letters both trails, outside the picture's left and right edges.
+pub fn letters(tracks: Tracks) -> List<Html> {
+  (a, b) = (tracks.a.points, tracks.b.points)
+  gap = letter_radius + 1.2
+  letter_pair(-gap, a[0].y, b[0].y)
+    + letter_pair(picture_width + gap, a[a.size - 1].y, b[b.size - 1].y)
+}
+
+// Moves the two letters apart if they'd overlap.
+fn letter_pair(x: F64, a_y: F64, b_y: F64) -> List<Html> {
+  middle = (a_y + b_y) / 2.0
+  offset = max((a_y - middle).abs(), letter_radius + 0.3).copysign(a_y - middle)
+  [
+    letter_disc(:a, Point { x, y: middle + offset }),
+    letter_disc(:b, Point { x, y: middle - offset }),
+  ]
+}
+
+pub fn letter_disc(letter: Letter, center: Point) -> Html {
+  """
+    <circle cx="{mm(center.x)}" cy="{mm(center.y)}" r="{mm(letter_radius)}" fill="{paint(letter)}"/>
+    <text x="{mm(center.x)}" y="{mm(center.y + 1.3)}" text-anchor="middle" font-weight="bold" fill="{ink_on_paint(letter)}">{letter.text}</text>
+
+    """
+}
+
+expect [mm(0.0), mm(250.0), mm(-4.0), mm(1.5), mm(2.71828)] == ["0", "250", "-4", "1.5", "2.718"]
+expect mm(-1e-13) == "0"

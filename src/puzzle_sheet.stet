@@ -1,0 +1,61 @@
+// The sheet that the club gets. It's drawn from the trails alone, so it can't show the answer.
+import markup
+import vectors { vec2 }
+import ./drawing { mm }
+import ./puzzle { Number }
+import ./ruler { Choice, Direction, Letter, Tracks }
+
+const diagram: Html = embed "diagram.html"
+
+pub fn draw(number: Number, tracks: Tracks) -> Html {
+  body: Html = """
+    <g transform="translate({mm(drawing.picture_left)} {mm(drawing.picture_top)})">
+    {drawing.picture(tracks)}
+    {drawing.letters(tracks)}</g>
+    <g transform="translate(14.5 153)">{diagram}</g>
+    <g transform="translate(72 153)">{instructions()}</g>
+    <g transform="translate(202 153)">{answer_form()}</g>
+    """
+
+  drawing.page(
+    "Which way did it ride?",
+    "A bicycle rolled through wet paint and left these two trails. Which is the front wheel’s, and which way was the rider going?",
+    "Puzzle {number}",
+    body,
+  )
+}
+
+fn instructions() -> Html {
+  """
+    <text font-size="4.2" font-weight="bold">The ruler test</text>
+    <text y="7">A rear wheel can’t steer. It always points straight at the front wheel,</text>
+    <text y="12">which is always the same distance ahead.</text>
+    <text y="19">Guess the rear trail and the direction. Lay a ruler the way that trail</text>
+    <text y="24">is heading, and measure from there to the other trail. Try every bend.</text>
+    <text y="29">If you guessed right, the same length turns up every time.</text>
+    <text y="36">Where the ruler meets the other trail twice, note both lengths. Skip a</text>
+    <text y="41">place if it runs out of the picture. The bicycle is under {ruler.ruler_length} mm long.</text>
+    """
+}
+
+fn answer_form() -> Html {
+  var rows = List<Html>()
+  for letter in Letter.all {
+    for direction in Direction.all {
+      rows.push(tick_box(Choice { front: letter, direction }, 6.5 + 7.5 * F64(rows.size)))
+    }
+  }
+
+  """
+    <text font-size="4.2" font-weight="bold">Your answer</text>
+    {rows}<text y="41">The bicycle is ________ mm long.</text>
+    """
+}
+
+fn tick_box(choice: Choice, y: F64) -> Html {
+  """
+    <rect y="{mm(y - 2.0)}" width="4" height="4" rx="0.6" fill="none" stroke="#23262d" stroke-width="0.35"/>
+    {drawing.letter_disc(choice.front, vec2(9.5, y))}<text x="14" y="{mm(y + 1.3)}">in front, riding {choice.direction.text}</text>
+
+    """
+}
