@@ -1,5 +1,6 @@
 // Turns a puzzle's number into a puzzle, by trying rides until one has a single clear answer.
 import random
+import ./evidence { Evidence }
 import ./ride { Route, Wheelbase }
 import ./ruler { Choice, Tracks }
 import ./trail
@@ -11,8 +12,10 @@ pub type Puzzle {
   pub readonly tracks: Tracks,
   pub readonly answer: Choice,
   pub readonly wheelbase: Wheelbase,
+  pub readonly evidence: Evidence,
 }
   claim @tracks.has_only_answer(@answer, @wheelbase)
+  claim @evidence.settles(@tracks, @answer, @wheelbase)
 
 const loop_chance = 0.4
 
@@ -33,8 +36,11 @@ pub fn make(number: Number) -> Puzzle {
     cropped = trail.crop(whole_ride) else continue
     tracks = disguise(cropped, answer)
     wheelbase = whole_ride.wheelbase
-    if tracks.has_only_answer(answer, wheelbase) {
-      return Puzzle { number, tracks, answer, wheelbase }
+    if not tracks.has_only_answer(answer, wheelbase) { continue }
+
+    lines = evidence.gather(tracks, answer, wheelbase)
+    if lines.settles(tracks, answer, wheelbase) {
+      return Puzzle { number, tracks, answer, wheelbase, evidence: lines }
     }
   }
 }

@@ -6,6 +6,7 @@ test "a number always gives the same puzzle" (number: Number) {
 }
 
 test "the four answers are about equally common, and no ride comes twice" {
+  set_time_limit(120s)
   var counts = Map<Choice, Int>(), starts = Set<u64>()
   for number in 0..120 {
     puzzle = make(number)

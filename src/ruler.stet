@@ -50,6 +50,8 @@ pub data Ruler { from: Point, toward: Point }
 
 pub fn Ruler.mark(self, length: F64) -> Point { @from + @toward * length }
 
+pub fn Ruler.reversed(self) -> Ruler { Ruler { from: @from, toward: -@toward } }
+
 // Lays a ruler at every inner point of the trail that the choice gives to the rear wheel.
 pub fn Tracks.rulers(self, choice: Choice) -> List<Ruler> {
   rear = @trail(choice.front.other())

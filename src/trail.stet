@@ -111,6 +111,25 @@ pub fn Trail.distance_to(self, point: Point) -> F64 {
   nearest
 }
 
+// Where a ray meets a trail: how far along the ray, and at how many degrees, from 0 to 90.
+pub data Crossing { distance: F64, angle: F64 }
+
+// Returns the first place where the ray meets the trail. `toward` is a unit vector.
+pub fn Trail.first_crossing(self, from: Point, toward: Point) -> Crossing? {
+  var crossings = List<Crossing>()
+  for at in 1..@points.size {
+    (start, end) = (@points[at - 1] - from, @points[at] - from)
+    (start_side, end_side) = (toward.cross(start), toward.cross(end))
+    if (start_side < 0.0) == (end_side < 0.0) { continue }
+
+    distance = toward.dot(start.mix(end, start_side / (start_side - end_side)))
+    angle = (end_side - start_side).abs().atan2(toward.dot(end - start).abs()).to_degrees()
+    if distance >= 0.0 { crossings.push(Crossing { distance, angle }) }
+  }
+
+  crossings.min_by(crossing => crossing.distance)
+}
+
 pub fn distance_to_segment(point: Point, from: Point, to: Point) -> F64 {
   share = (point - from).dot(to - from) / (to - from).length_squared()
   (point - from.mix(to, share.clamp(0.0, 1.0))).length()

@@ -52,6 +52,15 @@ test "the distance to a trail is that to its nearest segment" (seed: Int, route:
   }
 }
 
+test "a ray meets a trail at the nearest crossing ahead of it" {
+  zigzag = Trail.along([vec2(0.0, 0.0), vec2(20.0, 20.0), vec2(40.0, 0.0), vec2(60.0, 20.0)])
+  (from, toward) = (vec2(27.0, 10.0), vec2(each(1.0, -1.0), 0.0))
+  crossing = zigzag.first_crossing(from, toward) else panic("the ray crosses the zigzag")
+  expect crossing.distance.is_near(if toward.x > 0.0 { 3.0 } else { 17.0 }, 1e-9)
+  expect crossing.angle.is_near(45.0, 1e-9)
+  expect zigzag.first_crossing(from, vec2(0.0, -1.0)) is none
+}
+
 expect distance_to_segment(vec2(5.0, 3.0), vec2(0.0, 0.0), vec2(10.0, 0.0)) == 3.0
 expect distance_to_segment(vec2(13.0, 4.0), vec2(0.0, 0.0), vec2(10.0, 0.0)) == 5.0
 expect distance_to_edge(vec2(247.0, 50.0)) == 3.0

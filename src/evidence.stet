@@ -1,0 +1,166 @@
+// Chooses the few measured lines that the key draws for each of the four choices.
+import ./ride { Point }
+import ./ruler { Choice, Ruler, Tracks }
+import ./trail { Trail }
+
+// A line from one trail to the first place where it meets the other. If it never does, it has no
+// reading, and is drawn `missing_length` long.
+pub data Line { ruler: Ruler, length: F64, reading: Int? }
+
+// The lines for the answer, and for the choices that differ from it in direction, in the front
+// trail, and in both. Those in `right` and `reversed` start at the same places, back to back.
+pub data Evidence {
+  right: List<Line>,
+  reversed: List<Line>,
+  swapped: List<Line>,
+  swapped_and_reversed: List<Line>,
+}
+
+// How many lines a picture has room for. `shortest` fits a label, and `gap` keeps labels apart.
+data Room { line_count: Int, shortest: F64, gap: F64 }
+
+const large_picture = Room { line_count: 6, shortest: 11.0, gap: 4.5 }
+const small_picture = Room { line_count: 4, shortest: 18.0, gap: 14.0 }
+
+// A line is tried at every third point of a trail, since its neighbors would look the same.
+const ruler_spacing = 3
+
+const longest_line = 70.0
+const missing_length = 45.0
+
+// At fewer degrees than this, it's hard to see just where a line meets a trail.
+const shallowest_crossing = 15.0
+
+// A line that "misses" stays this many millimeters from the trail, so it doesn't seem to touch.
+const narrowest_miss = 3.0
+
+const fewest_lines = 4
+const least_spread = 10
+
+pub fn Line.end(self) -> Point { @ruler.mark(@length) }
+
+pub fn gather(tracks: Tracks, answer: Choice, wheelbase: Int) -> Evidence {
+  // Near a place where the trails cross, a ruler meets the front trail before it reaches the front
+  // wheel. Such places would only confuse the key.
+  front = tracks.trail(answer.front)
+  backward_lines = legible_lines(tracks, answer.reversed(), large_picture).filter(line => {
+    line.reading is not none
+      and measure(line.ruler.reversed(), front) is some(forward)
+      and forward.reading == wheelbase
+  })
+
+  reversed = choose(backward_lines, large_picture, F64(wheelbase))
+  Evidence {
+    right: reversed.filter_map(line => measure(line.ruler.reversed(), front)),
+    reversed,
+    swapped: choose(legible_lines(tracks, answer.swapped(), small_picture), small_picture),
+    swapped_and_reversed: choose(
+      legible_lines(tracks, answer.swapped().reversed(), small_picture),
+      small_picture,
+    ),
+  }
+}
+
+// Whether these lines alone would convince a reader of the answer.
+pub fn Evidence.settles(self, tracks: Tracks, answer: Choice, wheelbase: Int) -> Bool {
+  claim if result {
+    @right.size >= 4 and every line in @right { line.reading == wheelbase }
+  }
+
+  claim if result {
+    any short in @reversed {
+      any long in @reversed {
+        short.reading is some(low) and long.reading is some(high) and high - low >= 10
+      }
+    }
+  }
+
+  (front, rear) = (tracks.trail(answer.front), tracks.trail(answer.front.other()))
+  @right.size >= fewest_lines
+    and @right.all(line => line.reading == wheelbase)
+    and are_unequal(@reversed)
+    and rule_out(@reversed, front)
+    and rule_out(@swapped, rear)
+    and rule_out(@swapped_and_reversed, rear)
+}
+
+fn are_unequal(lines: [Line]) -> Bool {
+  lines.any(short => lines.any(long => {
+    short.reading is some(low) and long.reading is some(high) and high - low >= least_spread
+  }))
+}
+
+// The lines have to look wrong, and their rulers have to fail even where they go on past the lines.
+fn rule_out(lines: [Line], front: Trail) -> Bool {
+  (are_unequal(lines) or lines.any(line => line.reading is none))
+    and ruler.fails_clearly(lines.map(line => line.ruler), front)
+}
+
+fn legible_lines(tracks: Tracks, choice: Choice, room: Room) -> List<Line> {
+  rulers = tracks.rulers(choice)
+  var lines = List<Line>()
+  for at in 0..rulers.size by ruler_spacing {
+    line = measure(rulers[at], tracks.trail(choice.front)) else continue
+    edge_gap = min(trail.distance_to_edge(line.ruler.from), trail.distance_to_edge(line.end()))
+    if line.length >= room.shortest and edge_gap >= room.gap / 2.0 { lines.push(line) }
+  }
+
+  lines
+}
+
+// Returns none if the line would be hard to read.
+fn measure(along: Ruler, front: Trail) -> Line? {
+  crossing = front.first_crossing(along.from, along.toward) else {
+    return if stays_clear(along, front) {
+      Line { ruler: along, length: missing_length, reading: none }
+    } else {
+      none
+    }
+  }
+
+  if crossing.angle < shallowest_crossing or crossing.distance > longest_line { return none }
+  reading = crossing.distance.round().to_int() else panic("a line in the picture is finite")
+  Line { ruler: along, length: crossing.distance, reading }
+}
+
+fn stays_clear(along: Ruler, front: Trail) -> Bool {
+  marks(along, 0.0, missing_length).all(mark => front.distance_to(mark) >= narrowest_miss)
+}
+
+// Returns closely spaced points along a stretch of the ruler.
+fn marks(along: Ruler, from: F64, to: F64) -> List<Point> {
+  List.filled_by(21, i => along.mark(from + (to - from) * F64(i) / 20.0))
+}
+
+// Takes the longest reading, then the shortest, and then the lines that are farthest from those
+// already taken. Each line also keeps `behind` millimeters free behind it. They're sorted by x.
+fn choose(take candidates: List<Line>, room: Room, behind: F64 = 0.0) -> List<Line> {
+  var chosen = List<Line>()
+  while chosen.size < room.line_count {
+    best = most_telling(candidates, chosen) else break
+    (back, tip) = (best.ruler.mark(-behind), best.end())
+    candidates.retain(line => {
+      marks(line.ruler, -behind, line.length)
+        .all(mark => trail.distance_to_segment(mark, back, tip) >= room.gap)
+    })
+
+    chosen.push(best)
+  }
+
+  chosen.sorted_by(line => line.ruler.from.x)
+}
+
+fn most_telling(candidates: [Line], chosen: [Line]) -> Line? {
+  measured = candidates.filter(line => line.reading is not none)
+  if measured.is_empty() or chosen.size >= 2 {
+    candidates.max_by(line => distance_to_nearest(line, chosen))
+  } else if chosen.is_empty() {
+    measured.max_by(line => line.length)
+  } else {
+    measured.min_by(line => line.length)
+  }
+}
+
+fn distance_to_nearest(line: Line, others: [Line]) -> F64 {
+  others.map(other => (other.ruler.from - line.ruler.from).length()).min() else F64.infinity()
+}

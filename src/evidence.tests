@@ -1,0 +1,47 @@
+import vectors { vec2 }
+import ./puzzle
+
+test "a line reads the distance to the trail, unless that would be hard to see" {
+  level = Trail.along([vec2(0.0, 60.0), vec2(250.0, 60.0)])
+  from = vec2(50.0, 42.0)
+  expect measure(Ruler { from, toward: vec2(0.8, 0.6) }, level)?.reading == 30
+  expect measure(Ruler { from, toward: vec2(1.0, 0.0) }, level) is some(Line { reading: none, .. })
+
+  // One meets the trail at 14 degrees, and the other runs just beside it.
+  expect measure(Ruler { from: vec2(50.0, 50.0), toward: vec2(0.97, 0.243) }, level) is none
+  expect measure(Ruler { from: vec2(50.0, 58.0), toward: vec2(1.0, 0.0) }, level) is none
+}
+
+test "every line lies along its choice's rear trail, and ends on the other" (
+  number: puzzle.Number,
+) {
+  made = puzzle.make(number)
+  (answer, lines) = (made.answer, made.evidence)
+  for (choice, drawn) in [
+    (answer, lines.right),
+    (answer.reversed(), lines.reversed),
+    (answer.swapped(), lines.swapped),
+    (answer.swapped().reversed(), lines.swapped_and_reversed),
+  ] {
+    for line in drawn {
+      expect made.tracks.rulers(choice).has(line.ruler)
+      expect trail.distance_to_edge(line.end()) > 0.0
+      miss = made.tracks.trail(choice.front).distance_to(line.end())
+      expect if line.reading is none { miss >= 3.0 } else { miss < 1e-6 }
+    }
+  }
+}
+
+test "lines don't settle a puzzle if they're too few, or disagree with the answer" {
+  made = puzzle.make(1)
+  lines = made.evidence
+  spoiled = each(
+    Evidence { ..lines, right: copy lines.right[..3] },
+    Evidence { ..lines, right: lines.right + lines.reversed },
+    Evidence { ..lines, reversed: lines.right },
+    Evidence { ..lines, swapped: [] },
+    Evidence { ..lines, swapped_and_reversed: [] },
+  )
+
+  expect not spoiled.settles(made.tracks, made.answer, made.wheelbase)
+}
