@@ -64,7 +64,7 @@ pub fn picture(tracks: Tracks) -> Html {
 fn painted(trail: Trail, letter: Letter) -> Html {
   points = trail.points.map(point => "{mm(point.x)},{mm(point.y)}").join(" ")
   """
-    <polyline id="trail-{letter.name}" fill="none" stroke="{paint(letter)}" stroke-width="1.3" stroke-linecap="square" stroke-linejoin="round" points="{points}"/>
+    <polyline class="trail-{letter.name}" fill="none" stroke="{paint(letter)}" stroke-width="1.3" stroke-linecap="square" stroke-linejoin="round" points="{points}"/>
     """
 }
 

@@ -2,6 +2,7 @@
 import cli
 import io
 import markup
+import ./key_sheet
 import ./puzzle { Number }
 import ./puzzle_sheet
 
@@ -13,6 +14,7 @@ data Options {
 
 type Command =
   | puzzle(number: Number?)  // draw a puzzle, or a random one if there's no number
+  | key(number: Number)      // draw the answer key to a puzzle
 
 Options is cli.Cli { command as "COMMAND", out as "-o --out" }
 
@@ -25,6 +27,7 @@ fn draw(command: Command) -> Html {
       number: Number = given else (1 + Random.below(largest_random_number))
       puzzle_sheet.draw(number, puzzle.make(number).tracks)
     }
+    :key(number) => key_sheet.draw(puzzle.make(number))
   }
 }
 

@@ -28,8 +28,19 @@ test "a random puzzle shows the number that makes it again" with scenarios {
   })
 }
 
+test "a key has the same trails as its puzzle" with scenarios {
+  with_tool(() => {
+    key = run_command("key 7").stdout
+    expect key.contains(">Key to puzzle 7<")
+
+    sheet = run_command("puzzle 7").stdout
+    trails = sheet.lines().filter(line => line.starts_with("<polyline"))
+    expect trails.size == 2 and trails.all(trail => key.contains(trail))
+  })
+}
+
 test "a wrong command line exits with 2 and draws nothing" with scenarios {
-  arguments = each("", "ride", "puzzle -1", "puzzle seven", "puzzle 9223372036854775808")
+  arguments = each("", "ride", "key", "puzzle -1", "puzzle seven", "puzzle 9223372036854775808")
   with_tool(() => {
     result = run_command(arguments)
     expect result.exit_code == 2 and result.stdout == "" and result.stderr != ""
