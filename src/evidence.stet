@@ -41,10 +41,11 @@ pub fn Line.end(self) -> Point { @ruler.mark(@length) }
 
 pub fn gather(tracks: Tracks, answer: Choice, wheelbase: Int) -> Evidence {
   // Near a place where the trails cross, a ruler meets the front trail before it reaches the front
-  // wheel. Such places would only confuse the key.
+  // wheel. Such places would only confuse the key, and so would one that reads the same both ways.
   front = tracks.trail(answer.front)
   backward_lines = legible_lines(tracks, answer.reversed(), large_picture).filter(line => {
-    line.reading is not none
+    line.reading is some(backward)
+      and (backward - wheelbase).abs() >= 2
       and measure(line.ruler.reversed(), front) is some(forward)
       and forward.reading == wheelbase
   })

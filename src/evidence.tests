@@ -32,6 +32,11 @@ test "every line lies along its choice's rear trail, and ends on the other" (
   }
 }
 
+test "no line in the wrong direction reads the bicycle's length" {
+  made = puzzle.make(each(1..=10))
+  expect made.evidence.reversed.all(line => line.reading != made.wheelbase)
+}
+
 test "lines don't settle a puzzle if they're too few, or disagree with the answer" {
   made = puzzle.make(1)
   lines = made.evidence
