@@ -17,3 +17,16 @@ test "the four answers are about equally common, and no ride comes twice" {
   expect counts.size == 4 and counts.all((_, count) => 18 <= count <= 42)
   expect starts.size == 120
 }
+
+// A change that moves these would give the wrong key for sheets that are already printed.
+test "old numbers still give the same puzzles" {
+  (number, answer, wheelbase, left_end_of_a) = each(
+    (1, Choice { front: :b, direction: :leftward }, 28, "47.400"),
+    (2, Choice { front: :a, direction: :leftward }, 27, "57.472"),
+    (7, Choice { front: :b, direction: :rightward }, 29, "54.558"),
+  )
+
+  puzzle = make(number)
+  expect puzzle.answer == answer and puzzle.wheelbase == wheelbase
+  expect puzzle.tracks.a.points[0].y.to_fixed(3) == left_end_of_a
+}
