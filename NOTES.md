@@ -17,3 +17,15 @@
 5. The key's numbers are what my own ruler would read. They're equal in the true direction, and
    plainly unequal in the other.
 6. A puzzle's number always gives the same puzzle, and the key that belongs to it.
+
+## Other rules
+- A bicycle is a whole number of millimeters long on the page, from 24 to 34. The puzzle sheet says
+  only that it's under 100.
+- Both trails cross the picture from its left edge to its right edge, once, so "left to right" has
+  one meaning even when the ride loops.
+- In the ruler test, any place where the ruler meets the other trail counts, and not just the first.
+  A ruler that has left the picture counts against no choice.
+- The key only draws lines that are easy to read, and a ride is discarded unless those lines alone
+  rule out the three wrong choices.
+- The exit code is 2 for a wrong command line, and 1 if the page can't be saved. `-o` replaces an
+  existing file, whole or not at all.
