@@ -1,0 +1,56 @@
+// These tests look at both finished pages as they come out of a printer.
+import ./key_sheet
+import ./paper { Dot, Page }
+import ./puzzle
+import ./puzzle_sheet
+
+fn printed_pages(number: puzzle.Number) -> List<Page> {
+  made = puzzle.make(number)
+  [
+    paper.print(puzzle_sheet.draw(number, made.tracks).xml()),
+    paper.print(key_sheet.draw(made).xml()),
+  ]
+}
+
+// Returns how light a color is when it's printed in gray, from 0 to 1.
+fn lightness(color: Str) -> F64 {
+  rgb = color.trim_prefix("#").parse_digits(16) else panic("{color} isn't a color")
+  (0.3 * F64(rgb >> 16) + 0.59 * F64((rgb >> 8) & 255) + 0.11 * F64(rgb & 255)) / 255.0
+}
+
+// Whether the mark's ink at this dot is on the page, isn't painted over, and stands out in gray.
+fn shows(page: Page, index: Int, ink: Str, dot: Dot) -> Bool {
+  top = page.marks.find_last_where(mark => mark.covers(dot)) else return false
+  top < index
+    and page.marks[index].window.has(dot)
+    and (lightness(ink) - lightness(page.marks[top].fill)).abs() > 0.2
+}
+
+test "a page fits both A4 and US Letter, sideways and at full size" {
+  for page in printed_pages(7) { expect page.width <= 279.4 and page.height <= 210.0 }
+}
+
+test "every word, line and trail can be seen" (number: puzzle.Number) {
+  set_time_limit(120s)
+  for page in printed_pages(number) {
+    for index, mark in page.marks {
+      match mark.shape {
+        :words(_, at, size) => {
+          expect size >= 2.0
+          expect shows(page, index, mark.fill, Dot { x: at.x, y: at.y - size / 3.0 })
+        }
+        :line(_, to) => expect mark.stroke_width >= 0.3 and shows(page, index, mark.stroke, to)
+        :curve(dots) => {
+          // The key's labels hide a little of each trail.
+          expect mark.fill == "none" and not mark.is_dashed and 0.4 <= mark.stroke_width <= 1.5
+          expect dots.count(dot => shows(page, index, mark.stroke, dot)) >= dots.size * 2 / 3
+        }
+        else => {}
+      }
+    }
+  }
+}
+
+test "the two paints differ in gray" {
+  expect (lightness(paint(:a)) - lightness(paint(:b))).abs() > 0.3
+}

@@ -1,0 +1,185 @@
+// Prints an SVG page for the tests: it says what ink ends up where, in real millimeters. Classes
+// and ids are dropped, since no reader sees them.
+//
+// It knows only the SVG that the pages use, and panics at anything else, so that a new attribute
+// can't move or hide a mark unnoticed.
+
+pub data Dot { x: F64, y: F64 }
+
+pub data Area { corner: Dot, width: F64, height: F64 }
+
+pub data Page { width: F64, height: F64, marks: List<Mark> }  // The marks are in painting order.
+
+pub data Mark {
+  shape: Shape,
+  fill: Text,
+  stroke: Text,
+  stroke_width: F64,
+  is_dashed: Bool,
+  window: Area,  // Whatever lies outside this is cut off.
+}
+
+pub type Shape =
+  | box(Area)
+  | disc(center: Dot, radius: F64)
+  | line(from: Dot, to: Dot)
+  | curve(List<Dot>)
+  | polygon(List<Dot>)
+  | words(text: Text, at: Dot, size: F64)
+
+pub fn distance(from: Dot, to: Dot) -> F64 { (to.x - from.x).hypot(to.y - from.y) }
+
+pub fn Area.has(self, dot: Dot) -> Bool {
+  0.0 <= dot.x - @corner.x <= @width and 0.0 <= dot.y - @corner.y <= @height
+}
+
+// Whether this is a solid box or disc with the dot inside it.
+pub fn Mark.covers(self, dot: Dot) -> Bool {
+  @fill != "none" and match @shape {
+    :box(area) => area.has(dot)
+    :disc(center, radius) => distance(center, dot) < radius
+    else => false
+  }
+}
+
+type Attributes = Map<Text, Text>
+
+// What an element passes on to those inside it.
+data Pen { origin: Dot, scale: F64, window: Area, style: Attributes }
+
+const styles: List<Text> = ["fill", "stroke", "stroke-width", "stroke-dasharray", "font-size"]
+const measures = "x y width height cx cy r x1 y1 x2 y2 points transform"
+const ignored = "class id d rx font-weight text-anchor stroke-linecap stroke-linejoin"
+
+pub fn print(svg: Str) -> Page {
+  tags = svg.split('<').list()
+  root = attributes_of(tags[1])
+  (width, height) = (millimeters(root["width"]), millimeters(root["height"]))
+  ["0", "0", across, down] = root["viewBox"].split(' ').list() else panic("an unknown viewBox")
+  expect width / number(across) == height / number(down)
+
+  origin = Dot { x: 0.0, y: 0.0 }
+  window = Area { corner: origin, width, height }
+  var pens: List<Pen> = [Pen { origin, scale: width / number(across), window, style: root }]
+  var marks = List<Mark>()
+  for tag in tags[2..] {
+    if tag.starts_with("/") {
+      _ = pens.pop()
+      continue
+    }
+
+    (head, some(text)) = tag.cut('>') else panic("{tag} isn't closed")
+    (name, attributes) = (head.cut(' ').0, attributes_of(head))
+    var pen = pens[pens.size - 1].inside(attributes)
+    if name == "svg" { pen.window = pen.area(attributes) }
+    if pen.shape(name, attributes, text) is some(shape) { marks.push(pen.mark(shape)) }
+    if not head.ends_with("/") { pens.push(pen) }
+  }
+
+  expect pens.is_empty()
+  Page { width, height, marks }
+}
+
+fn attributes_of(tag: Str) -> Attributes {
+  parts = tag.split('"').list()
+  var attributes = Attributes()
+  for i in 1..parts.size by 2 {
+    name = parts[i - 1].trim_suffix("=").cut_last(' ').1 else panic("{tag} has a stray quote")
+    attributes[name] = parts[i]
+  }
+
+  attributes
+}
+
+fn number(text: Str) -> F64 { text.to_float() else panic("{text} isn't a number") }
+
+fn millimeters(size: Str) -> F64 {
+  number(size.strip_suffix("mm") else panic("the page's size, {size}, isn't in millimeters"))
+}
+
+fn Pen.inside(self, attributes: Attributes) -> Pen {
+  var pen = copy self
+  for name, value in attributes {
+    if styles.has(name) {
+      pen.style[name] = value
+    } else if not measures.words().has(name) and not ignored.words().has(name) {
+      panic("an unknown attribute, {name}")
+    }
+  }
+
+  for step in (attributes.get("transform") else "").split(')') {
+    match step.split_in(ascii_set("( ")).filter(word => word != "") {
+      ["translate", x, y] => pen.origin = pen.place(number(x), number(y))
+      ["scale", factor] => pen.scale *= number(factor)
+      [] => {}
+      else => panic("an unknown transform, {step}")
+    }
+  }
+
+  pen
+}
+
+fn Pen.place(self, x: F64, y: F64) -> Dot {
+  Dot { x: @origin.x + x * @scale, y: @origin.y + y * @scale }
+}
+
+fn Pen.dot(self, attributes: Attributes, x: Str, y: Str) -> Dot {
+  @place(number(attributes.get(x) else "0"), number(attributes.get(y) else "0"))
+}
+
+fn Pen.dots(self, points: Str) -> List<Dot> {
+  points.split(' ').map(pair => {
+    (x, some(y)) = pair.cut(',') else panic("{pair} isn't a point")
+    @place(number(x), number(y))
+  })
+}
+
+fn Pen.length(self, text: Str) -> F64 { number(text) * @scale }
+
+fn Pen.area(self, attributes: Attributes) -> Area {
+  Area {
+    corner: @dot(attributes, "x", "y"),
+    width: @length(attributes["width"]),
+    height: @length(attributes["height"]),
+  }
+}
+
+fn Pen.shape(self, name: Str, attributes: Attributes, text: Str) -> Shape? {
+  match name {
+    "rect" => :box(@area(attributes))
+    "circle" => :disc(@dot(attributes, "cx", "cy"), @length(attributes["r"]))
+    "line" => :line(@dot(attributes, "x1", "y1"), @dot(attributes, "x2", "y2"))
+    "polyline" => :curve(@dots(attributes["points"]))
+    "polygon" => :polygon(@dots(attributes["points"]))
+    "text" => :words(text, @dot(attributes, "x", "y"), @length(@style["font-size"]))
+    "g" | "title" => none
+    "path" => none  // Only the bicycle's diagram and the arrows' white borders are paths.
+    "svg" if not attributes.has("x") and not attributes.has("y") => none
+    else => panic("an unknown element, {name}")
+  }
+}
+
+fn Pen.mark(self, take shape: Shape) -> Mark {
+  Mark {
+    shape,
+    fill: @style["fill"],
+    stroke: @style.get("stroke") else "none",
+    stroke_width: @length(@style.get("stroke-width") else "1"),
+    is_dashed: (@style.get("stroke-dasharray") else "none") != "none",
+    window: @window,
+  }
+}
+
+test "a mark is moved, scaled and colored by all that it's inside" {
+  page = print("""
+    <svg width="200mm" height="100mm" viewBox="0 0 100 50" fill="black">
+    <g transform="translate(10 20) scale(0.5)" fill="red"><circle cx="4" r="3"/></g>
+    <circle cx="4" r="3"/>
+    </svg>
+    """)
+
+  expect page.marks.map(mark => (mark.fill, mark.shape)) == [
+    ("red", :disc(Dot { x: 24.0, y: 40.0 }, 3.0)),
+    ("black", :disc(Dot { x: 8.0, y: 0.0 }, 6.0)),
+  ]
+}
