@@ -1,7 +1,6 @@
-// Solves puzzles as the science club would, from the SVG text alone. It uses none of the program's
-// geometry, and its own is slow and plain.
-
-pub data Dot { x: F64, y: F64 }
+// Solves puzzles as the science club would, from the printed page alone. It uses none of the
+// program's geometry, and its own is slow and plain.
+import ./paper { Area, Dot, Mark, Page, distance }
 
 pub data Tracks { a: List<Dot>, b: List<Dot> }
 pub data Guess { front: Text, direction: Text }
@@ -23,14 +22,62 @@ fn between(text: Str, before: Str, after: Str) -> Str {
 
 fn number(text: Str) -> F64 { text.to_float() else panic("{text} isn't a number") }
 
-pub fn tracks_on(page: Str) -> Tracks { Tracks { a: trail_on(page, "A"), b: trail_on(page, "B") } }
+// A disc with a letter on it.
+pub data Badge { letter: Text, color: Text, center: Dot }
 
-fn trail_on(page: Str, letter: Str) -> List<Dot> {
-  element = between(page, "class=\"trail-{letter.lower_ascii()}\"", "/>")
-  between(element, "points=\"", "\"").split(' ').map(pair => {
-    (x, some(y)) = pair.cut(',') else panic("{pair} isn't a point")
-    Dot { x: number(x), y: number(y) }
-  })
+pub fn badges_on(page: Page) -> List<Badge> {
+  var badges = List<Badge>()
+  for mark in page.marks {
+    if mark.shape is :words(letter, at, _) and (letter == "A" or letter == "B") {
+      under = page.marks.last_where(other => other.covers(at)) else panic("the page has no paper")
+      :disc(center, _) = under.shape else panic("{letter} isn't on a disc")
+      badges.push(Badge { letter, color: under.fill, center })
+    }
+  }
+
+  badges
+}
+
+// The place on the page where a pair of trails is shown, and how much it's reduced.
+pub data Picture { area: Area, scale: F64 }
+
+// Returns the page's pictures. The first is the one at full size.
+pub fn pictures_on(page: Page) -> List<Picture> {
+  var areas = List<Area>()
+  for mark in page.marks {
+    if mark.shape is :curve(_) { areas.push_unique(mark.window) }
+  }
+
+  expect areas[0].width == 250.0 and areas[0].height == 116.0
+  areas.map(area => Picture { area, scale: area.width / 250.0 })
+}
+
+// Returns where a dot on the page would be in a full-size picture, from its top left corner.
+pub fn Picture.locate(self, dot: Dot) -> Dot {
+  Dot { x: (dot.x - @area.corner.x) / @scale, y: (dot.y - @area.corner.y) / @scale }
+}
+
+pub fn tracks_on(page: Page) -> Tracks { tracks_in(page, pictures_on(page)[0]) }
+
+pub fn tracks_in(page: Page, picture: Picture) -> Tracks {
+  trails = page.marks.filter(mark => mark.shape is :curve(_) and mark.window == picture.area)
+  expect trails.size == 2
+
+  // A trail is known by its color, which has to be the same on every disc with its letter.
+  badges = badges_on(page)
+  [a, b] = ["A", "B"].map(letter => {
+    colors = badges.filter(badge => badge.letter == letter).map(badge => badge.color)
+    trail = trails.first_where(mark => colors.all(color => color == mark.stroke))
+    some(Mark { shape: :curve(dots), .. }) = trail else panic("no trail has {letter}'s color")
+    dots.map(dot => picture.locate(dot))
+  }) else panic("there are two letters")
+
+  expect a != b
+  Tracks { a, b }
+}
+
+pub fn Tracks.trail(self, letter: Str) -> [Dot] {
+  if letter == "A" { @a } else { @b }
 }
 
 pub fn lines_on(key: Str, group: Str) -> List<Drawn> {
@@ -43,8 +90,6 @@ pub fn lines_on(key: Str, group: Str) -> List<Drawn> {
 }
 
 fn attribute(element: Str, name: Str) -> F64 { number(between(element, " {name}=\"", "\"")) }
-
-pub fn distance(from: Dot, to: Dot) -> F64 { (to.x - from.x).hypot(to.y - from.y) }
 
 // Returns a step of 1 mm along the trail at one of its points.
 pub fn heading(trail: [Dot], at: Int, direction: Str) -> Dot {

@@ -1,4 +1,5 @@
 // These tests look at both finished pages as they come out of a printer.
+import ./club
 import ./key_sheet
 import ./paper { Dot, Page }
 import ./puzzle
@@ -53,4 +54,32 @@ test "every word, line and trail can be seen" (number: puzzle.Number) {
 
 test "the two paints differ in gray" {
   expect (lightness(paint(:a)) - lightness(paint(:b))).abs() > 0.3
+}
+
+test "each trail has its own letter beside both of its ends" (number: puzzle.Number) {
+  set_time_limit(120s)
+  for page in printed_pages(number) {
+    (picture, tracks) = (club.pictures_on(page)[0], club.tracks_on(page))
+    badges = club.badges_on(page)
+      .map(badge => club.Badge { ..badge, center: picture.locate(badge.center) })
+      .filter(badge => 0.0 < badge.center.y < 116.0)
+
+    expect badges.size == 4
+    for (a_end, b_end) in [
+      (tracks.a[0], tracks.b[0]),
+      (tracks.a[tracks.a.size - 1], tracks.b[tracks.b.size - 1]),
+    ] {
+      (a_disc, b_disc) = (disc_beside(a_end, "A", badges), disc_beside(b_end, "B", badges))
+
+      // Where the ends are close, both discs are beside both. They're apart, and in the same order.
+      expect (a_disc.y - b_disc.y).abs() > 2.0 * letter_radius
+      expect (a_disc.y - b_disc.y) * (a_end.y - b_end.y) >= 0.0
+    }
+  }
+}
+
+fn disc_beside(end: Dot, letter: Str, badges: [club.Badge]) -> Dot {
+  near = badges.filter(badge => badge.letter == letter and paper.distance(badge.center, end) < 5.5)
+  expect near.size == 1
+  near[0].center
 }

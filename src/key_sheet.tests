@@ -1,5 +1,6 @@
 // These tests hold the two finished pages against each other, with the club's own ruler.
-import ./club { Dot, Guess }
+import ./club { Guess }
+import ./paper { Dot }
 import ./puzzle_sheet
 
 // Returns the puzzle's page and the key's.
@@ -17,7 +18,7 @@ fn only_solution(tracks: club.Tracks) -> (Guess, Int) {
 test "the club finds the key's answer, and the other three fail by 5 mm" (number: puzzle.Number) {
   set_time_limit(120s)
   (sheet, key) = pages(number)
-  tracks = club.tracks_on(sheet)
+  tracks = club.tracks_on(paper.print(sheet))
   (answer, length) = only_solution(tracks)
   expect key.contains(">{answer.front} was in front, riding {answer.direction}<")
   expect key.contains("trail {answer.front} is always {length} mm away")
@@ -31,18 +32,19 @@ test "the club finds the key's answer, and the other three fail by 5 mm" (number
 test "the key's lines are tangents, and are as long as their labels say" (number: puzzle.Number) {
   set_time_limit(120s)
   (sheet, key) = pages(number)
-  tracks = club.tracks_on(sheet)
+  tracks = club.tracks_on(paper.print(sheet))
   (answer, length) = only_solution(tracks)
   (front, rear) = if answer.front == "A" { (tracks.a, tracks.b) } else { (tracks.b, tracks.a) }
   (right, reversed) = (club.lines_on(key, "right"), club.lines_on(key, "reversed"))
 
   for (lines, sign) in [(right, 1.0), (reversed, -1.0)] {
     for line in lines {
-      at = rear.find(line.from) else panic("a line doesn't start on the rear trail")
+      at = rear.find_where(dot => paper.distance(dot, line.from) < 1e-9)
+        else panic("a line doesn't start on the rear trail")
       step = club.heading(rear, at, answer.direction)
-      reach = club.distance(line.from, line.to)
+      reach = paper.distance(line.from, line.to)
       end = Dot { x: line.from.x + sign * step.x * reach, y: line.from.y + sign * step.y * reach }
-      expect club.distance(end, line.to) < 0.1
+      expect paper.distance(end, line.to) < 0.1
       expect club.distance_to_trail(line.to, front) < 0.01
       expect reach.is_near(F64(line.label), 0.502)
     }

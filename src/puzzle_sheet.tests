@@ -1,4 +1,5 @@
 import ./club
+import ./paper
 
 // Returns what's left of a sheet without its trails, and without the digits that place their
 // letters.
@@ -18,11 +19,11 @@ test "both trails are written from edge to edge, left to right, in even steps" (
   sheet = draw(number, puzzle.make(number).tracks).xml()
   expect sheet.count("points=\"0,") == 2
 
-  tracks = club.tracks_on(sheet)
+  tracks = club.tracks_on(paper.print(sheet))
   for trail in [tracks.a, tracks.b] {
     expect trail[trail.size - 1].x == 250.0
     for i in 1..trail.size {
-      expect club.distance(trail[i - 1], trail[i]).is_near(1.0, 0.01)
+      expect paper.distance(trail[i - 1], trail[i]).is_near(1.0, 0.01)
     }
   }
 }
