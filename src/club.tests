@@ -12,16 +12,6 @@ pub const guesses: List<Guess> = [
   Guess { front: "B", direction: "right to left" },
 ]
 
-// A line in the key, and the number on its label.
-pub data Drawn { from: Dot, to: Dot, label: Int }
-
-fn between(text: Str, before: Str, after: Str) -> Str {
-  rest = text.cut_text(before).1 else panic("the page has no {before}")
-  rest.cut_text(after).0
-}
-
-fn number(text: Str) -> F64 { text.to_float() else panic("{text} isn't a number") }
-
 // A disc with a letter on it.
 pub data Badge { letter: Text, color: Text, center: Dot }
 
@@ -76,31 +66,21 @@ pub fn tracks_in(page: Page, picture: Picture) -> Tracks {
   Tracks { a, b }
 }
 
-pub fn Tracks.trail(self, letter: Str) -> [Dot] {
-  if letter == "A" { @a } else { @b }
+// Returns the trails that the guess gives to the front wheel and to the rear wheel.
+pub fn Tracks.front_and_rear(self, guess: Guess) -> (List<Dot>, List<Dot>) {
+  if guess.front == "A" { (@a, @b) } else { (@b, @a) }
 }
-
-pub fn lines_on(key: Str, group: Str) -> List<Drawn> {
-  parts = between(key, "<g id=\"{group}\">", "</g></g>").split_text("<line").list()
-  parts[1..].map(part => Drawn {
-    from: Dot { x: attribute(part, "x1"), y: attribute(part, "y1") },
-    to: Dot { x: attribute(part, "x2"), y: attribute(part, "y2") },
-    label: between(between(part, "<text", "/text>"), ">", "<").to_int() else panic("no label"),
-  })
-}
-
-fn attribute(element: Str, name: Str) -> F64 { number(between(element, " {name}=\"", "\"")) }
 
 // Returns a step of 1 mm along the trail at one of its points.
-pub fn heading(trail: [Dot], at: Int, direction: Str) -> Dot {
-  (behind, ahead) = if direction == "left to right" {
+fn heading(trail: [Dot], at: Int, direction: Str) -> Dot {
+  (last, next) = if direction == "left to right" {
     (trail[at - 1], trail[at + 1])
   } else {
     (trail[at + 1], trail[at - 1])
   }
 
-  length = distance(behind, ahead)
-  Dot { x: (ahead.x - behind.x) / length, y: (ahead.y - behind.y) / length }
+  length = distance(last, next)
+  Dot { x: (next.x - last.x) / length, y: (next.y - last.y) / length }
 }
 
 // Returns the distance to the nearest point of the trail, trying every one of its segments.
@@ -116,15 +96,40 @@ pub fn distance_to_trail(dot: Dot, trail: [Dot]) -> F64 {
   nearest.sqrt()
 }
 
-// Whether a bicycle of this length would somewhere have its front wheel in the picture, and more
-// than `slack` from the trail that the guess gives it.
+// Returns how many times the straight line from one dot to the other crosses the trail.
+pub fn crossings(from: Dot, to: Dot, trail: [Dot]) -> Int {
+  var count = 0
+  for i in 1..trail.size {
+    (start, end) = (trail[i - 1], trail[i])
+    if is_left(from, to, start) != is_left(from, to, end) {
+      if is_left(start, end, from) != is_left(start, end, to) { count += 1 }
+    }
+  }
+
+  count
+}
+
+fn is_left(from: Dot, to: Dot, dot: Dot) -> Bool {
+  (to.x - from.x) * (dot.y - from.y) < (to.y - from.y) * (dot.x - from.x)
+}
+
+// Returns where a ruler that's laid along the trail at one of its points reads this length.
+pub fn ahead(trail: [Dot], at: Int, direction: Str, length: F64) -> Dot {
+  step = heading(trail, at, direction)
+  Dot { x: trail[at].x + step.x * length, y: trail[at].y + step.y * length }
+}
+
+// Whether a front wheel here is in the picture, and more than `slack` from its trail.
+pub fn is_astray(wheel: Dot, front: [Dot], slack: F64) -> Bool {
+  is_in_picture = slack < wheel.x < 250.0 - slack and slack < wheel.y < 116.0 - slack
+  is_in_picture and distance_to_trail(wheel, front) > slack
+}
+
+// Whether a bicycle of this length would somewhere be astray, if the guess were right.
 pub fn strays(tracks: Tracks, guess: Guess, length: F64, slack: F64) -> Bool {
-  (front, rear) = if guess.front == "A" { (tracks.a, tracks.b) } else { (tracks.b, tracks.a) }
+  (front, rear) = tracks.front_and_rear(guess)
   for at in 1..rear.size - 1 {
-    step = heading(rear, at, guess.direction)
-    wheel = Dot { x: rear[at].x + step.x * length, y: rear[at].y + step.y * length }
-    is_in_picture = slack < wheel.x < 250.0 - slack and slack < wheel.y < 116.0 - slack
-    if is_in_picture and distance_to_trail(wheel, front) > slack { return true }
+    if is_astray(ahead(rear, at, guess.direction, length), front, slack) { return true }
   }
 
   false

@@ -1,12 +1,13 @@
-// These tests hold the two finished pages against each other, with the club's own ruler.
+// These tests hold the two printed pages against each other, with the club's own ruler.
 import ./club { Guess }
-import ./paper { Dot }
+import ./key_reader { Arrow, Panel }
+import ./paper { Page }
 import ./puzzle_sheet
 
 // Returns the puzzle's page and the key's.
-fn pages(number: puzzle.Number) -> (Text, Text) {
+fn pages(number: puzzle.Number) -> (Page, Page) {
   made = puzzle.make(number)
-  (puzzle_sheet.draw(number, made.tracks).xml(), draw(made).xml())
+  (paper.print(puzzle_sheet.draw(number, made.tracks).xml()), paper.print(draw(made).xml()))
 }
 
 fn only_solution(tracks: club.Tracks) -> (Guess, Int) {
@@ -18,10 +19,15 @@ fn only_solution(tracks: club.Tracks) -> (Guess, Int) {
 test "the club finds the key's answer, and the other three fail by 5 mm" (number: puzzle.Number) {
   set_time_limit(120s)
   (sheet, key) = pages(number)
-  tracks = club.tracks_on(paper.print(sheet))
+  tracks = club.tracks_on(sheet)
   (answer, length) = only_solution(tracks)
-  expect key.contains(">{answer.front} was in front, riding {answer.direction}<")
-  expect key.contains("trail {answer.front} is always {length} mm away")
+  rear = if answer.front == "A" { "B" } else { "A" }
+  words = key_reader.words_on(key).map(words => words.text)
+  expect words[..3] == [
+    "{answer.front} was in front, riding {answer.direction}",
+    "Each dot is the rear wheel on trail {rear}. Ahead of it, trail {answer.front} is always {length} mm away, which is the bicycle’s length. Behind it, the lengths disagree.",
+    "Key to puzzle {number}",
+  ]
 
   // These lengths fall between the whole millimeters that the program tries.
   for guess in club.guesses.filter(guess => guess != answer) {
@@ -29,29 +35,103 @@ test "the club finds the key's answer, and the other three fail by 5 mm" (number
   }
 }
 
-test "the key's lines are tangents, and are as long as their labels say" (number: puzzle.Number) {
+test "each of the key's three pictures has the puzzle's trails" (number: puzzle.Number) {
   set_time_limit(120s)
   (sheet, key) = pages(number)
-  tracks = club.tracks_on(paper.print(sheet))
-  (answer, length) = only_solution(tracks)
-  (front, rear) = if answer.front == "A" { (tracks.a, tracks.b) } else { (tracks.b, tracks.a) }
-  (right, reversed) = (club.lines_on(key, "right"), club.lines_on(key, "reversed"))
-
-  for (lines, sign) in [(right, 1.0), (reversed, -1.0)] {
-    for line in lines {
-      at = rear.find_where(dot => paper.distance(dot, line.from) < 1e-9)
-        else panic("a line doesn't start on the rear trail")
-      step = club.heading(rear, at, answer.direction)
-      reach = paper.distance(line.from, line.to)
-      end = Dot { x: line.from.x + sign * step.x * reach, y: line.from.y + sign * step.y * reach }
-      expect paper.distance(end, line.to) < 0.1
-      expect club.distance_to_trail(line.to, front) < 0.01
-      expect reach.is_near(F64(line.label), 0.502)
+  (tracks, pictures) = (club.tracks_on(sheet), club.pictures_on(key))
+  expect pictures.size == 3
+  for picture in pictures {
+    shown = club.tracks_in(key, picture)
+    for (trail, original) in [(shown.a, tracks.a), (shown.b, tracks.b)] {
+      expect trail.size == original.size
+      for i, dot in trail { expect paper.distance(dot, original[i]) < 1e-9 }
     }
   }
+}
 
-  expect right.size >= 4 and right.all(line => line.label == length)
-  expect reversed.map(line => line.from) == right.map(line => line.from)
-  labels = reversed.map(line => line.label).sorted()
-  expect labels[labels.size - 1] - labels[0] >= 10
+test "every arrow in the key is a ruler laid for its heading, and reads true" (
+  number: puzzle.Number,
+) {
+  set_time_limit(120s)
+  (sheet, key) = pages(number)
+  (tracks, panels) = (club.tracks_on(sheet), key_reader.panels_on(key))
+  expect panels.sum(panel => panel.arrows.size) == key.marks.count(mark => mark.shape is :line(..))
+  for panel in panels {
+    (front, rear) = tracks.front_and_rear(panel.guess)
+    for arrow in panel.arrows {
+      (at, reach) = (start_of(arrow, rear), paper.distance(arrow.from, arrow.to))
+      expect paper.distance(club.ahead(rear, at, panel.guess.direction, reach), arrow.to) < 0.1
+      if arrow.label is some(label) {
+        expect club.distance_to_trail(arrow.to, front) < 0.01
+        expect reach.is_near(F64(label), 0.502)
+        expect club.crossings(arrow.from, along(arrow, reach - 0.1), front) == 0
+      } else {
+        expect club.distance_to_trail(arrow.to, front) >= 2.99
+        expect club.crossings(arrow.from, along(arrow, 300.0), front) == 0
+      }
+    }
+  }
+}
+
+// Returns which of the rear trail's points the arrow starts at.
+fn start_of(arrow: Arrow, rear: [paper.Dot]) -> Int {
+  at = rear.find_where(dot => paper.distance(dot, arrow.from) < 1e-9)
+  at else panic("an arrow doesn't start on the rear trail")
+}
+
+// Returns the place this far from the arrow's dot, the way that it points.
+fn along(arrow: Arrow, length: F64) -> paper.Dot {
+  share = length / paper.distance(arrow.from, arrow.to)
+  paper.Dot {
+    x: arrow.from.x + (arrow.to.x - arrow.from.x) * share,
+    y: arrow.from.y + (arrow.to.y - arrow.from.y) * share,
+  }
+}
+
+fn labels(panel: Panel) -> List<Int> { panel.arrows.filter_map(arrow => arrow.label) }
+
+fn spread(panel: Panel) -> Int { (labels(panel).max() else 0) - (labels(panel).min() else 0) }
+
+test "the key passes only the club's answer, and its arrows bear out each finding" (
+  number: puzzle.Number,
+) {
+  set_time_limit(120s)
+  (sheet, key) = pages(number)
+  (tracks, panels) = (club.tracks_on(sheet), key_reader.panels_on(key))
+  (answer, length) = only_solution(tracks)
+  expect panels.size == 4 and club.guesses.all(guess => panels.any(panel => panel.guess == guess))
+
+  (right, reversed) = (panels[0], panels[1])
+  expect right.guess == answer and right.finding == "Passes: all equal"
+  expect right.arrows.size >= 4 and right.arrows.all(arrow => arrow.label == length)
+  expect reversed.guess.front == answer.front and reversed.finding == "Fails: unequal"
+  expect reversed.arrows.map(arrow => arrow.from) == right.arrows.map(arrow => arrow.from)
+  expect reversed.arrows.all(arrow => arrow.label is some(label) and label != length)
+
+  for panel in panels[1..] {
+    if panel.arrows.any(arrow => arrow.label is none) {
+      expect panel.finding == "Fails: a dashed line never meets trail {panel.guess.front}"
+    } else {
+      expect panel.finding == "Fails: unequal" and spread(panel) >= 10
+    }
+
+    // The arrows that are shown are enough to rule out a bicycle of any length.
+    front = tracks.front_and_rear(panel.guess).0
+    for half in 0..=200 {
+      expect panel.arrows.any(arrow => club.is_astray(along(arrow, F64(half) / 2.0), front, 5.0))
+    }
+  }
+}
+
+test "the key's bars repeat the large picture's numbers, to one scale" (number: puzzle.Number) {
+  set_time_limit(120s)
+  panels = key_reader.panels_on(pages(number).1)
+  scale = panels[0].bars[0].length / F64(labels(panels[0])[0])
+  expect scale > 0.25
+  for panel in panels[..2] {
+    expect panel.bars.map(bar => bar.caption) == labels(panel).map(label => "{label} mm")
+    for row, label in labels(panel) {
+      expect panel.bars[row].length.is_near(F64(label) * scale, 0.01)
+    }
+  }
 }

@@ -1,0 +1,90 @@
+// Reads a printed key as a person would, by where things are and what color they have.
+import ./club { Guess, Picture }
+import ./paper { Dot, Mark, Page, distance }
+
+// It runs from a dot to an arrowhead, in a full-size picture's millimeters.
+pub data Arrow { from: Dot, to: Dot, color: Text, label: Int? }
+
+pub data Bar { length: F64, caption: Text }
+
+// What the key shows under the heading for one choice. If it has no picture of its own, its arrows
+// are those of its color in the large picture.
+pub data Panel { guess: Guess, finding: Text, arrows: List<Arrow>, bars: List<Bar> }
+
+pub data Words { text: Text, at: Dot, color: Text }
+
+pub fn words_on(page: Page) -> List<Words> {
+  page.marks.filter_map(mark => {
+    :words(text, at, _) = mark.shape else return none
+    Words { text, at, color: mark.fill }
+  })
+}
+
+fn guess_in(heading: Str) -> Guess? {
+  club.guesses.first_where(guess => heading == "{guess.front} in front, {guess.direction}")
+}
+
+// Returns the panels from left to right.
+pub fn panels_on(key: Page) -> List<Panel> {
+  headings = words_on(key).filter(words => guess_in(words.text) is not none)
+  lefts = headings.map(heading => heading.at.x).sorted() + [key.width]
+  headings.sorted_by(heading => heading.at.x).map(heading => {
+    right = lefts.first_where(x => x > heading.at.x) else panic("a heading is off the page")
+    panel_under(key, heading, right)
+  })
+}
+
+fn panel_under(key: Page, heading: Words, right: F64) -> Panel {
+  column = paper.Area { corner: heading.at, width: right - heading.at.x - 1.0, height: key.height }
+  below = words_on(key).filter(words => column.has(words.at) and words.at.y > heading.at.y)
+  finding = below.min_by(words => words.at.y) else panic("{heading.text} has no finding")
+
+  bars = key.marks.filter_map(mark => {
+    :box(area) = mark.shape else return none
+    if mark.fill != finding.color or not column.has(area.corner) { return none }
+
+    end = Dot { x: area.corner.x + area.width, y: area.corner.y + area.height / 2.0 }
+    caption = below.first_where(words => distance(words.at, end) < 3.0)
+    Bar { length: area.width, caption: caption?.text else panic("a bar has no caption") }
+  })
+
+  pictures = club.pictures_on(key)
+  picture = pictures.first_where(picture => column.has(picture.area.corner)) else pictures[0]
+  Panel {
+    guess: guess_in(heading.text) else panic("{heading.text} isn't a heading"),
+    finding: finding.text,
+    arrows: arrows_in(key, picture).filter(arrow => arrow.color == finding.color),
+    bars,
+  }
+}
+
+// An arrow has a number on it, unless it's dashed.
+fn arrows_in(key: Page, picture: Picture) -> List<Arrow> {
+  numbers = words_on(key).filter(words => words.text.to_int() is not none)
+  key.marks.filter_map(mark => {
+    :line(from, to) = mark.shape else return none
+    if not picture.area.has(from) { return none }
+
+    expect key.marks.any(other => other.shape is :disc(center, _) and center == from)
+    expect key.marks.any(other => is_arrowhead(other, from, to))
+
+    // A number's place is at the foot of its digits, which is a little below the line.
+    middle = Dot { x: (from.x + to.x) / 2.0, y: (from.y + to.y) / 2.0 + 1.0 }
+    labels = numbers.filter(words => distance(words.at, middle) < 1.0)
+    expect labels.size == if mark.is_dashed { 0 } else { 1 }
+    Arrow {
+      from: picture.locate(from),
+      to: picture.locate(to),
+      color: mark.stroke,
+      label: if labels is [label] { label.text.to_int() } else { none },
+    }
+  })
+}
+
+// Whether this is a triangle that has its tip at `to`, and points away from `from`.
+fn is_arrowhead(mark: Mark, from: Dot, to: Dot) -> Bool {
+  mark.shape is :polygon(corners)
+    and corners.size == 3
+    and corners.count(corner => corner == to) == 1
+    and corners.all(corner => distance(from, corner) <= distance(from, to))
+}
