@@ -1,18 +1,41 @@
 import ./club
+import ./key_reader
 import ./paper
 
-// Returns what's left of a sheet without its trails, and without the digits that place their
-// letters.
-fn fixed_part(sheet: Str) -> List<Text> {
+// Returns a sheet's source without its number, its trails' points and the heights of their letters.
+fn fixed_part(number: Number) -> List<Text> {
+  sheet = draw(number, puzzle.make(number).tracks).xml().replace("Puzzle {number}", "Puzzle")
   sheet.lines().map(line => {
-    kept = line.cut_text(" points=").0
-    kept.split_in(ascii_set("0123456789.")).list().join("")
+    if line.contains("x=\"-4\"") or line.contains("x=\"254\"") {
+      without_value(line, "y")
+    } else {
+      without_value(line, "points")
+    }
   })
 }
 
+fn without_value(line: Str, attribute: Str) -> Text {
+  (before, some(rest)) = line.cut_text("{attribute}=\"") else return line
+  before + (rest.cut('"').1 else panic("{attribute} isn't closed"))
+}
+
 test "sheets differ only in their trails" (number: Number) {
-  (first, other) = (puzzle.make(0), puzzle.make(number))
-  expect fixed_part(draw(0, first.tracks).text()) == fixed_part(draw(number, other.tracks).text())
+  expect fixed_part(number) == fixed_part(0)
+}
+
+test "the sheet offers all four answers, and gives the longest length that's ruled out" {
+  sheet = paper.print(draw(7, puzzle.make(7).tracks).xml())
+  words = key_reader.words_on(sheet)
+  rows = club.badges_on(sheet).filter_map(badge => {
+    rest = try words.first_where(each => {
+      each.text.starts_with("in front") and paper.distance(each.at, badge.center) < 5.0
+    })
+
+    "{badge.letter} {rest.text}"
+  })
+
+  expect rows == club.guesses.map(guess => "{guess.front} in front, riding {guess.direction}")
+  expect words.any(each => each.text.ends_with("The bicycle is under 100 mm long."))
 }
 
 test "both trails are written from edge to edge, left to right, in even steps" (number: Number) {

@@ -29,6 +29,15 @@ test "a trail runs from the left edge to the right edge in even steps" (
   }
 }
 
+// Mirroring happens after the points are laid, so any difference here would show the direction.
+test "a trail has the same points whichever end they're laid from" (seed: Int, route: ride.Route) {
+  path = first_cropped(seed, route).front
+  (laid_first, mirrored_first) =
+    (Trail.along(path.points).mirrored(), Trail.along(path.mirrored().points))
+  expect laid_first.points.size == mirrored_first.points.size
+  for i, point in laid_first.points { expect (point - mirrored_first.points[i]).length() < 1e-9 }
+}
+
 test "a ride is only cropped if it crosses the picture once, with its ends outside" {
   (start, middle, end) = (vec2(-200.0, 0.0), vec2(0.0, 0.0), vec2(200.0, 0.0))
   expect crop(ride_through([start, middle, end])) is not none
