@@ -1,3 +1,5 @@
+import crc
+import random
 import vectors { vec2 }
 import ./puzzle
 
@@ -49,4 +51,45 @@ test "lines don't settle a puzzle if they're too few, or disagree with the answe
   )
 
   expect not spoiled.settles(made.tracks, made.answer, made.wheelbase)
+}
+
+// Describes all that's decided about one ride, whether or not it would become a puzzle.
+fn decisions(cropped: trail.Cropped, wheelbase: Int) -> Text {
+  tracks = Tracks { a: cropped.front, b: cropped.rear }
+  answer = Choice { front: :a, direction: :rightward }
+  lines = gather(tracks, answer, wheelbase)
+  var groups: List<List<Line>> = [
+    lines.right,
+    lines.reversed,
+    lines.swapped,
+    lines.swapped_and_reversed,
+  ]
+  for choice in [answer.reversed(), answer.swapped(), answer.swapped().reversed()] {
+    for room in [large_picture, small_picture] {
+      legible = legible_lines(tracks, choice, room)
+      groups.push(choose(legible, room))
+      groups.push(legible)
+    }
+  }
+
+  places = groups.map(group => group.map(line => line.end().x.to_fixed(2)))
+  "{tracks.has_only_answer(answer, wheelbase)} {lines.settles(tracks, answer, wheelbase)} {places}"
+}
+
+// The choice of lines decides which rides are discarded, and so which puzzle a number gives. A
+// small change to it can spare every number in test/old_numbers.txt, and still move others. This
+// notices far smaller ones, because it looks at every line that's considered. If it fails, sheets
+// that are already printed are likely to lose their keys, so don't just update the checksum.
+test "rides are judged as they were when sheets were first printed" {
+  set_time_limit(120s)
+  var rng = random.new(1), checksum: u32 = 0
+  for _ in 0..300 {
+    for route in [ride.Route.weave, :loop_once] {
+      whole = ride.invent(edit rng, route) else continue
+      cropped = trail.crop(whole) else continue
+      checksum = crc.crc32(checksum, decisions(cropped, whole.wheelbase))
+    }
+  }
+
+  expect checksum == 3023816260
 }
