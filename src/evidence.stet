@@ -39,7 +39,38 @@ const least_spread = 10
 
 pub fn Line.end(self) -> Point { @ruler.mark(@length) }
 
+// Whether each line was measured along one of this choice's rulers, to this choice's front trail.
+pub spec fn are_measured_for(lines: [Line], tracks: Tracks, choice: Choice) -> Bool {
+  every line in lines {
+    is_measured(line, tracks.trail(choice.front))
+      and any ruler in tracks.rulers(choice) { identical(ruler, line.ruler) }
+  }
+}
+
+spec fn is_measured(line: Line, front: Trail) -> Bool {
+  measure(line.ruler, front) is some(again) and identical(again, line)
+}
+
+// Whether every line was measured on these trails, for the choice that it's kept under.
+pub spec fn Evidence.belongs_to(self, tracks: Tracks, answer: Choice) -> Bool {
+  are_measured_for(@reversed, tracks, answer.reversed())
+    and are_measured_for(@swapped, tracks, answer.swapped())
+    and are_measured_for(@swapped_and_reversed, tracks, answer.swapped().reversed())
+    and @right.size == @reversed.size
+    and every i, line in @right {
+      is_measured(line, tracks.trail(answer.front))
+        and identical(line.ruler, @reversed[i].ruler.reversed())
+    }
+}
+
 pub fn gather(tracks: Tracks, answer: Choice, wheelbase: Int) -> Evidence {
+  claim result.belongs_to(tracks, answer)
+
+  // No line in the wrong direction could be mistaken for the bicycle's length.
+  claim every line in result.reversed {
+    line.reading is some(reading) and (reading <= wheelbase - 2 or reading >= wheelbase + 2)
+  }
+
   // Near a place where the trails cross, a ruler meets the front trail before it reaches the front
   // wheel. Such places would only confuse the key, and so would one that reads the same both ways.
   front = tracks.trail(answer.front)
@@ -64,17 +95,14 @@ pub fn gather(tracks: Tracks, answer: Choice, wheelbase: Int) -> Evidence {
 
 // Whether these lines alone would convince a reader of the answer.
 pub fn Evidence.settles(self, tracks: Tracks, answer: Choice, wheelbase: Int) -> Bool {
-  claim if result {
-    @right.size >= 4 and every line in @right { line.reading == wheelbase }
-  }
-
-  claim if result {
-    any short in @reversed {
-      any long in @reversed {
-        short.reading is some(low) and long.reading is some(high) and high - low >= 10
-      }
-    }
-  }
+  // This is exact, since asking more of a ride would change which puzzle a number gives.
+  claim result
+    == (@right.size >= 4
+      and every line in @right { line.reading == wheelbase }
+      and differ_by_10(@reversed)
+      and refutes(@reversed, tracks.trail(answer.front))
+      and refutes(@swapped, tracks.trail(answer.swapped().front))
+      and refutes(@swapped_and_reversed, tracks.trail(answer.swapped().front)))
 
   (front, rear) = (tracks.trail(answer.front), tracks.trail(answer.front.other()))
   @right.size >= fewest_lines
@@ -83,6 +111,21 @@ pub fn Evidence.settles(self, tracks: Tracks, answer: Choice, wheelbase: Int) ->
     and rule_out(@reversed, front)
     and rule_out(@swapped, rear)
     and rule_out(@swapped_and_reversed, rear)
+}
+
+pub spec fn differ_by_10(lines: [Line]) -> Bool {
+  any short in lines {
+    any long in lines {
+      short.reading is some(low) and long.reading is some(high) and high - low >= 10
+    }
+  }
+}
+
+// Whether the lines look wrong, and rule out a bicycle of every length.
+spec fn refutes(lines: [Line], front: Trail) -> Bool {
+  (differ_by_10(lines) or any line in lines { line.reading is none }) and every length in 0..=100 {
+    any line in lines { line.ruler.miss(length, front) >= 550 }
+  }
 }
 
 fn are_unequal(lines: [Line]) -> Bool {
@@ -98,6 +141,8 @@ fn rule_out(lines: [Line], front: Trail) -> Bool {
 }
 
 fn legible_lines(tracks: Tracks, choice: Choice, room: Room) -> List<Line> {
+  claim are_measured_for(result, tracks, choice)
+
   rulers = tracks.rulers(choice)
   var lines = List<Line>()
   for at in 0..rulers.size by ruler_spacing {
@@ -111,6 +156,16 @@ fn legible_lines(tracks: Tracks, choice: Choice, room: Room) -> List<Line> {
 
 // Returns none if the line would be hard to read.
 fn measure(along: Ruler, front: Trail) -> Line? {
+  // A line ends where its ruler first meets the trail, and reads that length to the millimeter.
+  claim if result is some(line) {
+    identical(line.ruler, along) and match front.first_crossing(along.from, along.toward) {
+      some(first) => identical(line.length, first.distance)
+        and line.reading is some(reading)
+        and first.distance.round().to_int() == reading
+      none => line.reading is none
+    }
+  }
+
   crossing = front.first_crossing(along.from, along.toward) else {
     return if stays_clear(along, front) {
       Line { ruler: along, length: missing_length, reading: none }
@@ -136,6 +191,10 @@ fn marks(along: Ruler, from: F64, to: F64) -> List<Point> {
 // Takes the longest reading, then the shortest, and then the lines that are farthest from those
 // already taken. Each line also keeps `behind` millimeters free behind it. They're sorted by x.
 fn choose(take candidates: List<Line>, room: Room, behind: F64 = 0.0) -> List<Line> {
+  claim every line in result {
+    any candidate in old candidates { identical(candidate, line) }
+  }
+
   var chosen = List<Line>()
   while chosen.size < room.line_count {
     best = most_telling(candidates, chosen) else break
@@ -152,6 +211,10 @@ fn choose(take candidates: List<Line>, room: Room, behind: F64 = 0.0) -> List<Li
 }
 
 fn most_telling(candidates: [Line], chosen: [Line]) -> Line? {
+  claim if result is some(line) {
+    any candidate in candidates { identical(candidate, line) }
+  }
+
   measured = candidates.filter(line => line.reading is not none)
   if measured.is_empty() or chosen.size >= 2 {
     candidates.max_by(line => distance_to_nearest(line, chosen))

@@ -15,6 +15,7 @@ pub type Puzzle {
   pub readonly evidence: Evidence,
 }
   claim @tracks.has_only_answer(@answer, @wheelbase)
+  claim @evidence.belongs_to(@tracks, @answer)
   claim @evidence.settles(@tracks, @answer, @wheelbase)
 
 const loop_chance = 0.4

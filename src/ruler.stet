@@ -24,19 +24,31 @@ pub table Direction | text: Str       | sign: F64 {
 }
 
 pub fn Letter.other(self) -> Letter {
+  claim result != self
+
   if self is :a { :b } else { :a }
 }
 
 pub fn Direction.opposite(self) -> Direction {
+  claim result != self
+
   if self is :rightward { :leftward } else { :rightward }
 }
 
 // A possible answer: which trail the front wheel left, and which way the rider went.
 pub data Choice { front: Letter, direction: Direction }
 
-pub fn Choice.reversed(self) -> Choice { Choice { ..self, direction: @direction.opposite() } }
+pub fn Choice.reversed(self) -> Choice {
+  claim result.front == @front and result.direction != @direction
 
-pub fn Choice.swapped(self) -> Choice { Choice { ..self, front: @front.other() } }
+  Choice { ..self, direction: @direction.opposite() }
+}
+
+pub fn Choice.swapped(self) -> Choice {
+  claim result.front != @front and result.direction == @direction
+
+  Choice { ..self, front: @front.other() }
+}
 
 // All that the puzzle shows.
 pub data Tracks { a: Trail, b: Trail }
@@ -54,6 +66,14 @@ pub fn Ruler.reversed(self) -> Ruler { Ruler { from: @from, toward: -@toward } }
 
 // Lays a ruler at every inner point of the trail that the choice gives to the rear wheel.
 pub fn Tracks.rulers(self, choice: Choice) -> List<Ruler> {
+  spec other = if choice.front is :a { @b } else { @a }
+  spec sign = if choice.direction is :rightward { 1.0 } else { -1.0 }
+  claim result.size == other.points.size - 2
+  claim every i, ruler in result {
+    identical(ruler.from, other.points[i + 1])
+      and identical(ruler.toward, other.tangent(i + 1) * sign)
+  }
+
   rear = @trail(choice.front.other())
   List.filled_by(rear.points.size - 2, i => {
     Ruler { from: rear.points[i + 1], toward: rear.tangent(i + 1) * choice.direction.sign }
