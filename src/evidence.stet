@@ -122,7 +122,7 @@ pub spec fn differ_by_10(lines: [Line]) -> Bool {
 }
 
 // Whether the lines look wrong, and rule out a bicycle of every length.
-spec fn refutes(lines: [Line], front: Trail) -> Bool {
+pub spec fn refutes(lines: [Line], front: Trail) -> Bool {
   (differ_by_10(lines) or any line in lines { line.reading is none }) and every length in 0..=100 {
     any line in lines { line.ruler.miss(length, front) >= 550 }
   }

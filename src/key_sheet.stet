@@ -18,7 +18,26 @@ const small_mark_size = 2.3
 
 const bar_scale = 0.42
 
-pub fn draw(solved: Puzzle) -> Html {
+pub fn draw(solved: Puzzle) -> Html uses nothing {
+  // Only the answer is said to pass, and its bars all read the bicycle's length.
+  claim before bar_chart(choice, lines, verdict) {
+    if verdict is :passed {
+      choice == solved.answer and every line in lines { line.reading == solved.wheelbase }
+    } else {
+      choice != solved.answer
+        and evidence.are_measured_for(lines, solved.tracks, choice)
+        and evidence.differ_by_10(lines)
+    }
+  }
+
+  // A small picture shows a wrong choice, with lines that were measured for it and that refute it.
+  claim before small_picture(tracks, choice, lines) {
+    identical(tracks, solved.tracks)
+      and choice != solved.answer
+      and evidence.are_measured_for(lines, tracks, choice)
+      and evidence.refutes(lines, tracks.trail(choice.front))
+  }
+
   (answer, lines) = (solved.answer, solved.evidence)
   body: Html = """
     <g transform="translate({mm(drawing.picture_left)} {mm(drawing.picture_top)})">

@@ -21,7 +21,18 @@ Options is cli.Cli { command as "COMMAND", out as "-o --out" }
 // Any number gives a puzzle, but one that's chosen for the user is kept short enough to type.
 const largest_random_number = 999_999
 
+// A sheet has the trails of the number that's printed on it, and so does a key.
+claim before puzzle_sheet.draw(number, tracks) { identical(tracks, puzzle.make(number).tracks) }
+claim before key_sheet.draw(solved) { identical(solved, puzzle.make(solved.number)) }
+
 fn draw(command: Command) -> Html {
+  // Each command draws its own kind of page, for the number that was asked for.
+  claim before puzzle_sheet.draw(number, _) {
+    command is :puzzle(given) and (given is none or given == number)
+  }
+
+  claim before key_sheet.draw(solved) { command is :key(number) and solved.number == number }
+
   match command {
     :puzzle(given) => {
       number: Number = given else (1 + Random.below(largest_random_number))

@@ -20,7 +20,7 @@ pub type Puzzle {
 
 const loop_chance = 0.4
 
-pub fn make(number: Number) -> Puzzle {
+pub fn make(number: Number) -> Puzzle uses nothing {
   claim result.number == number
 
   // These are chosen before any ride is discarded, so that discarding can't favor one of them.

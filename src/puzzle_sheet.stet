@@ -7,7 +7,7 @@ import ./ruler { Choice, Direction, Letter, Tracks }
 
 const diagram: Html = embed "diagram.html"
 
-pub fn draw(number: Number, tracks: Tracks) -> Html {
+pub fn draw(number: Number, tracks: Tracks) -> Html uses nothing {
   body: Html = """
     <g transform="translate({mm(drawing.picture_left)} {mm(drawing.picture_top)})">
     {drawing.picture(tracks)}
