@@ -29,11 +29,12 @@ test "a random puzzle shows the number that makes it again" with scenarios {
 }
 
 test "a key has the same trails as its puzzle" with scenarios {
+  number = each(7, 999_999, Int.max_value())
   with_tool(() => {
-    key = run_command("key 7").stdout
-    expect key.contains(">Key to puzzle 7<")
+    key = run_command("key {number}").stdout
+    expect key.contains(">Key to puzzle {number}<")
 
-    sheet = run_command("puzzle 7").stdout
+    sheet = run_command("puzzle {number}").stdout
     trails = sheet.lines().filter(line => line.starts_with("<polyline"))
     expect trails.size == 2 and trails.all(trail => key.contains(trail))
   })

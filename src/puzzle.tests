@@ -30,3 +30,6 @@ test "old numbers still give the same puzzles" {
   expect puzzle.answer == answer and puzzle.wheelbase == wheelbase
   expect puzzle.tracks.a.points[0].y.to_fixed(3) == left_end_of_a
 }
+
+// A small change to this moves too few numbers for the pinned ones to be sure of showing it.
+expect loop_chance == 0.4
