@@ -34,7 +34,8 @@ fn instructions() -> Html {
     <text y="24">is heading, and measure from there to the other trail. Try every bend.</text>
     <text y="29">If you guessed right, the same length turns up every time.</text>
     <text y="36">Where the ruler meets the other trail twice, note both lengths. Skip a</text>
-    <text y="41">place if it runs out of the picture. The bicycle is under {ruler.ruler_length} mm long.</text>
+    <text y="41">place only if your length would end outside the picture.</text>
+    <text y="46">The bicycle is under {ruler.ruler_length} mm long.</text>
     """
 }
 

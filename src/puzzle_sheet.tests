@@ -23,7 +23,7 @@ test "sheets differ only in their trails" (number: Number) {
   expect fixed_part(number) == fixed_part(0)
 }
 
-test "the sheet offers all four answers, and gives the longest length that's ruled out" {
+test "the sheet offers all four answers, and states the rule that they're judged by" {
   sheet = paper.print(draw(7, puzzle.make(7).tracks).xml())
   words = key_reader.words_on(sheet)
   rows = club.badges_on(sheet).filter_map(badge => {
@@ -35,7 +35,21 @@ test "the sheet offers all four answers, and gives the longest length that's rul
   })
 
   expect rows == club.guesses.map(guess => "{guess.front} in front, riding {guess.direction}")
-  expect words.any(each => each.text.ends_with("The bicycle is under 100 mm long."))
+  prose = words.map(each => each.text).join(" ")
+  expect prose.contains("A rear wheel can’t steer. It always points straight at the front wheel,")
+  expect prose.contains("The bicycle is under 100 mm long.")
+}
+
+// Leaving out every ruler that never meets the other trail would let one of this puzzle's wrong
+// choices come within 5 mm. So the sheet mustn't tell the club to skip those.
+test "the sheet lets the club skip only what the ruler test does" {
+  sheet = paper.print(draw(500_211, puzzle.make(500_211).tracks).xml())
+  prose = key_reader.words_on(sheet).map(each => each.text).join(" ")
+  expect prose.contains("Skip a place only if your length would end outside the picture.")
+
+  tracks = club.tracks_on(sheet)
+  guess = club.Guess { front: "B", direction: "right to left" }
+  for tenth in 80..=100 { expect club.strays(tracks, guess, F64(tenth) / 10.0, 5.0) }
 }
 
 test "both trails are written from edge to edge, left to right, in even steps" (number: Number) {
