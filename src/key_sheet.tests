@@ -53,6 +53,12 @@ test "every arrow in the key is a ruler laid for its heading, and reads true" (
   number: puzzle.Number,
 ) {
   set_time_limit(120s)
+  check_arrows(number)
+}
+
+test "an arrow that grazes the trail on its way still reads true" { check_arrows(500_657) }
+
+fn check_arrows(number: puzzle.Number) {
   (sheet, key) = pages(number)
   (tracks, panels) = (club.tracks_on(sheet), key_reader.panels_on(key))
   expect panels.sum(panel => panel.arrows.size) == key.marks.count(mark => mark.shape is :line(..))
@@ -64,13 +70,22 @@ test "every arrow in the key is a ruler laid for its heading, and reads true" (
       if arrow.label is some(label) {
         expect club.distance_to_trail(arrow.to, front) < 0.01
         expect reach.is_near(F64(label), 0.502)
-        expect club.crossings(arrow.from, along(arrow, reach - 0.1), front) == 0
+        expect not cuts_across(arrow, reach - 0.1, front)
       } else {
         expect club.distance_to_trail(arrow.to, front) >= 2.99
-        expect club.crossings(arrow.from, along(arrow, 300.0), front) == 0
+        expect not cuts_across(arrow, 300.0, front)
       }
     }
   }
+}
+
+// The file has three decimal places, which can tip a line that only grazes a trail over it. So a
+// crossing counts only if it's still there when the arrow's tip is moved by that rounding.
+fn cuts_across(arrow: Arrow, length: F64, trail: [paper.Dot]) -> Bool {
+  [(0.002, 0.0), (-0.002, 0.0), (0.0, 0.002), (0.0, -0.002)].all(((x, y)) => {
+    moved = Arrow { ..arrow, to: paper.Dot { x: arrow.to.x + x, y: arrow.to.y + y } }
+    club.crossings(arrow.from, along(moved, length), trail) > 0
+  })
 }
 
 // Returns which of the rear trail's points the arrow starts at.
