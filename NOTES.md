@@ -4,6 +4,9 @@
 - Is "one fixed length" one length for each ride, or one for all puzzles? Here it's one for each
   ride, so that solving one puzzle doesn't give away the next one's length.
 - How much is "clearly measurable"? Here it's 5 mm on the printed page, as rule 3 says.
+- May an arrow in the key brush the other trail's paint before it ends? Here it may, and one does in
+  about 4 keys in 100, such as 500657. Its number is still right. Refusing such arrows in the search
+  would change which puzzle a number gives, against rule 6.
 
 ## Rules that must always hold
 1. The trails come from one bicycle. Its rear wheel always points at its front wheel, a fixed
@@ -24,7 +27,8 @@
 - Both trails cross the picture from its left edge to its right edge, once, so "left to right" has
   one meaning even when the ride loops.
 - In the ruler test, any place where the ruler meets the other trail counts, and not just the first.
-  A ruler that has left the picture counts against no choice.
+  A length that ends outside the picture counts against no choice, but a ruler that never meets the
+  other trail still counts at the lengths that end inside. The puzzle sheet says the same.
 - The key only draws lines that are easy to read, and a ride is discarded unless those lines alone
   rule out the three wrong choices.
 - The exit code is 2 for a wrong command line, and 1 if the page can't be saved. `-o` replaces an
