@@ -54,6 +54,8 @@ pub fn Choice.swapped(self) -> Choice {
 pub data Tracks { a: Trail, b: Trail }
 
 pub fn Tracks.trail(self, letter: Letter) -> read Trail {
+  claim if letter is :a { identical(result, @a) } else { identical(result, @b) }
+
   if letter is :a { @a } else { @b }
 }
 
@@ -62,7 +64,11 @@ pub data Ruler { from: Point, toward: Point }
 
 pub fn Ruler.mark(self, length: F64) -> Point { @from + @toward * length }
 
-pub fn Ruler.reversed(self) -> Ruler { Ruler { from: @from, toward: -@toward } }
+pub fn Ruler.reversed(self) -> Ruler {
+  claim identical(result.from, @from) and identical(result.toward, -@toward)
+
+  Ruler { from: @from, toward: -@toward }
+}
 
 // Lays a ruler at every inner point of the trail that the choice gives to the rear wheel.
 pub fn Tracks.rulers(self, choice: Choice) -> List<Ruler> {
