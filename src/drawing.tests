@@ -28,7 +28,9 @@ fn shows(page: Page, index: Int, ink: Str, dot: Dot) -> Bool {
 }
 
 test "a page fits both A4 and US Letter, sideways and at full size" {
-  for page in printed_pages(7) { expect page.width <= 279.4 and page.height <= 210.0 }
+  for page in printed_pages(7) {
+    expect page.width + 2.0 * page.margin <= 279.4 and page.height + 2.0 * page.margin <= 210.0
+  }
 }
 
 test "every word, line and trail can be seen" (number: puzzle.Number) {

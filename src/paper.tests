@@ -8,7 +8,14 @@ pub data Dot { x: F64, y: F64 }
 
 pub data Area { corner: Dot, width: F64, height: F64 }
 
-pub data Page { width: F64, height: F64, marks: List<Mark> }  // The marks are in painting order.
+pub data Page {
+  width: F64,
+  height: F64,
+  margin: F64,  // A browser adds this on every side, and shrinks the page if it no longer fits.
+  marks: List<Mark>,  // These are in painting order.
+}
+
+const browser_margin = 10.0
 
 pub data Mark {
   shape: Shape,
@@ -61,7 +68,7 @@ pub fn print(svg: Str) -> Page {
   origin = Dot { x: 0.0, y: 0.0 }
   window = Area { corner: origin, width, height }
   var pens: List<Pen> = [Pen { origin, scale: width / number(across), window, style: root }]
-  var marks = List<Mark>()
+  var marks = List<Mark>(), margin = browser_margin
   for tag in tags[2..] {
     if tag.starts_with("/") {
       _ = pens.pop()
@@ -71,13 +78,22 @@ pub fn print(svg: Str) -> Page {
     (head, some(text)) = tag.cut('>') else panic("{tag} isn't closed")
     (name, attributes) = (head.cut(' ').0, attributes_of(head))
     var pen = pens[pens.size - 1].inside(attributes)
+    if name == "style" { margin = margin_in(text) }
     if name == "svg" { pen.window = pen.area(attributes) }
     if pen.shape(name, attributes, text) is some(shape) { marks.push(pen.mark(shape)) }
     if not head.ends_with("/") { pens.push(pen) }
   }
 
   expect pens.is_empty()
-  Page { width, height, marks }
+  Page { width, height, margin, marks }
+}
+
+fn margin_in(style: Str) -> F64 {
+  ["@page", "\{", "size:", "landscape;", "margin:", margin, "}"] = style.words().list() else {
+    panic("an unknown style, {style}")
+  }
+
+  millimeters(margin)
 }
 
 fn attributes_of(tag: Str) -> Attributes {
@@ -152,7 +168,7 @@ fn Pen.shape(self, name: Str, attributes: Attributes, text: Str) -> Shape? {
     "polyline" => :curve(@dots(attributes["points"]))
     "polygon" => :polygon(@dots(attributes["points"]))
     "text" => :words(text, @dot(attributes, "x", "y"), @length(@style["font-size"]))
-    "g" | "title" => none
+    "g" | "title" | "style" => none
     "path" => none  // Only the bicycle's diagram and the arrows' white borders are paths.
     "svg" if not attributes.has("x") and not attributes.has("y") => none
     else => panic("an unknown element, {name}")
