@@ -1,0 +1,100 @@
+#!/usr/bin/env python3
+# Rule 5: the key's millimeters are a real ruler's. This prints both pages from Chromium, sideways,
+# at 100% and with its usual margins, and measures the picture in the PDF.
+import base64
+import json
+import os
+import re
+import shutil
+import subprocess
+import sys
+import zlib
+from pathlib import Path
+
+PAPERS = {"A4": (210, 297), "US Letter": (215.9, 279.4)}
+MM_PER_INCH = 25.4
+
+
+class Browser:
+    """Drives Chromium by its DevTools protocol, which it reads from file 3 and writes to file 4."""
+
+    def __init__(self):
+        flags = "--headless --no-sandbox --remote-debugging-pipe --user-data-dir=profile"
+        command = f"exec chromium {flags} 3<&0 4>&1 >/dev/null 2>&1"
+        self.process = subprocess.Popen(
+            command, shell=True, bufsize=0, stdin=subprocess.PIPE, stdout=subprocess.PIPE
+        )
+        self.unread, self.last_id = b"", 0
+
+    def call(self, method, session=None, **params):
+        self.last_id += 1
+        request = {"id": self.last_id, "method": method, "params": params}
+        if session:
+            request["sessionId"] = session
+        self.process.stdin.write(json.dumps(request).encode() + b"\0")
+        return self.wait_for(lambda message: message.get("id") == self.last_id)["result"]
+
+    def wait_for(self, is_wanted):
+        while True:
+            while b"\0" not in self.unread:
+                self.unread += self.process.stdout.read(65536) or sys.exit("Chromium stopped")
+            message, self.unread = self.unread.split(b"\0", 1)
+            if is_wanted(message := json.loads(message)):
+                return message
+
+    def print(self, path, paper):
+        tab = self.call("Target.createTarget", url="about:blank")["targetId"]
+        session = self.call("Target.attachToTarget", targetId=tab, flatten=True)["sessionId"]
+        self.call("Page.navigate", session, url=path.resolve().as_uri())
+        loaded = "new Promise(done => document.readyState == 'complete' ? done() : onload = done)"
+        self.call("Runtime.evaluate", session, expression=loaded, awaitPromise=True)
+
+        width, height = (side / MM_PER_INCH for side in paper)
+        options = {"landscape": True, "scale": 1, "paperWidth": width, "paperHeight": height}
+        return base64.b64decode(self.call("Page.printToPDF", session, **options)["data"])
+
+    def close(self):
+        self.process.stdin.close()
+        self.process.wait()
+
+
+def picture_width(pdf):
+    """Returns how many millimeters wide the first 250 by 116 rectangle is printed."""
+    first_page = zlib.decompress(re.search(rb"stream\n(.*?)endstream", pdf, re.S)[1]).decode()
+    scales = [1.0]
+    for line in first_page[: first_page.index("250 116 re")].splitlines():
+        if line == "q":
+            scales.append(scales[-1])
+        elif line == "Q":
+            scales.pop()
+        elif line.endswith(" cm"):
+            scales[-1] *= float(line.split()[0])
+    return 250 * scales[-1] / 72 * MM_PER_INCH
+
+
+def main():
+    if not shutil.which("chromium"):
+        Path(os.environ["SKIP_FILE"]).write_text("Chromium isn't installed")
+        return
+
+    browser, faults = Browser(), []
+    try:
+        for command in ["puzzle", "key"]:
+            page = Path(f"{command}.svg")
+            subprocess.run([os.environ["PROGRAM"], command, "7", "-o", page], check=True)
+            for name, paper in PAPERS.items():
+                pdf = browser.print(page, paper)
+                sheets, width = len(re.findall(rb"/Type /Page\b", pdf)), picture_width(pdf)
+
+                # Chromium rounds the page to whole pixels, and one is about a quarter millimeter.
+                if sheets != 1 or abs(width - 250) > 0.25:
+                    faults.append(f"{command} on {name}: {sheets} sheet(s), {width:.1f} mm wide")
+    finally:
+        browser.close()
+
+    if faults:
+        sys.exit("\n".join(faults))
+
+
+if __name__ == "__main__":
+    main()
