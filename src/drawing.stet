@@ -8,6 +8,9 @@ import ./trail { Trail, picture_height, picture_width }
 const page_width = 279
 const page_height = 210
 
+// The page has its own margins. If a browser added more, it would shrink the page, even at 100%.
+const print_style: Html = embed "print_style.html"
+
 // Where the picture's top left corner is on the page.
 pub const picture_left = 14.5
 pub const picture_top = 27.0
@@ -37,7 +40,7 @@ pub fn page(title: Str, subtitle: Str, corner_note: Str, body: Html) -> Html {
   """
     <svg xmlns="http://www.w3.org/2000/svg" width="{page_width}mm" height="{page_height}mm" viewBox="0 0 {page_width} {page_height}" font-family="Helvetica, Arial, sans-serif" font-size="3.6" fill="#23262d">
     <title>{title} ({corner_note})</title>
-    <rect width="{page_width}" height="{page_height}" fill="#ffffff"/>
+    {print_style}<rect width="{page_width}" height="{page_height}" fill="#ffffff"/>
     <text x="14.5" y="16" font-size="8" font-weight="bold">{title}</text>
     <text x="14.5" y="23">{subtitle}</text>
     <text x="264.5" y="16" font-size="4.2" text-anchor="end">{corner_note}</text>

@@ -1,0 +1,1 @@
+<style>@page { size: landscape; margin: 0mm }</style>
