@@ -103,6 +103,40 @@ fn along(arrow: Arrow, length: F64) -> paper.Dot {
   }
 }
 
+// Returns the arrows along which a ruler meets the other trail's paint where the key says that it
+// doesn't: anywhere for a dashed one, and more than 5 mm short of the tip for any other.
+fn arrows_on_paint(number: puzzle.Number) -> List<Arrow> {
+  (sheet, key) = pages(number)
+  paint = sheet.marks.first_where(mark => mark.shape is :curve(_)) else panic("there's no trail")
+  tracks = club.tracks_on(sheet)
+  key_reader.panels_on(key).flat_map(panel => {
+    front = tracks.front_and_rear(panel.guess).0
+    panel.arrows.filter(arrow => {
+      reach = if arrow.label is none { 300.0 } else { paper.distance(arrow.from, arrow.to) - 5.0 }
+      meets_paint(arrow, reach, front, paint.stroke_width)
+    })
+  })
+}
+
+fn meets_paint(arrow: Arrow, reach: F64, trail: [paper.Dot], paint_width: F64) -> Bool {
+  var length = 0.0
+  while length <= reach {
+    gap = club.distance_to_trail(along(arrow, length), trail) - paint_width / 2.0
+    if gap <= 0.0 { return true }
+    length += max(gap, 0.05)
+  }
+
+  false
+}
+
+test "a dashed line that never meets a trail doesn't run over its paint" {
+  expect arrows_on_paint(3396) == []
+}
+
+test "a ruler that's laid on an arrow doesn't meet the paint long before its number" {
+  expect arrows_on_paint(each(1889, 3025, 500_657)) == []
+}
+
 fn labels(panel: Panel) -> List<Int> { panel.arrows.filter_map(arrow => arrow.label) }
 
 fn spread(panel: Panel) -> Int { (labels(panel).max() else 0) - (labels(panel).min() else 0) }
