@@ -137,6 +137,19 @@ test "a ruler that's laid on an arrow doesn't meet the paint long before its num
   expect arrows_on_paint(each(1889, 3025, 500_657)) == []
 }
 
+test "no dashed line comes to the paint, however far it's followed" (number: puzzle.Number) {
+  set_time_limit(120s)
+  expect arrows_on_paint(number).all(arrow => arrow.label is not none)
+}
+
+// The numbers are fixed, because about one ride in 400 has no room for four arrows that are off the
+// paint, and its puzzle can't be discarded. 148 is the first. NOTES.md asks the owner about those.
+test "every arrow keeps off the paint until its end, where the ride has room for that" {
+  set_time_limit(120s)
+  number = each(100..160)
+  expect arrows_on_paint(number).size == if number == 148 { 2 } else { 0 }
+}
+
 fn labels(panel: Panel) -> List<Int> { panel.arrows.filter_map(arrow => arrow.label) }
 
 fn spread(panel: Panel) -> Int { (labels(panel).max() else 0) - (labels(panel).min() else 0) }
