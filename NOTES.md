@@ -4,9 +4,10 @@
 - Is "one fixed length" one length for each ride, or one for all puzzles? Here it's one for each
   ride, so that solving one puzzle doesn't give away the next one's length.
 - How much is "clearly measurable"? Here it's 5 mm on the printed page, as rule 3 says.
-- May an arrow in the key brush the other trail's paint before it ends? Here it may, and one does in
-  about 4 keys in 100, such as 500657. Its number is still right. Refusing such arrows in the search
-  would change which puzzle a number gives, against rule 6.
+- What should a key do when no four arrows are found that keep off the other trail's paint until
+  their last 5 mm? That's about 1 key in 500, such as 148. Here it keeps an arrow that touches the
+  paint early, whose number is still right for where it ends. It could show fewer arrows instead.
+  Discarding the ride would change which puzzle a number gives, against rule 6.
 
 ## Rules that must always hold
 1. The trails come from one bicycle. Its rear wheel always points at its front wheel, a fixed
@@ -31,5 +32,7 @@
   other trail still counts at the lengths that end inside. The puzzle sheet says the same.
 - The key only draws lines that are easy to read, and a ride is discarded unless those lines alone
   rule out the three wrong choices.
+- An arrow keeps off the other trail's paint until its last 5 mm, and a dashed one stays 3 mm from
+  that trail right across the picture. The open question above is the exception.
 - The exit code is 2 for a wrong command line, and 1 if the page can't be saved. `-o` replaces an
   existing file, whole or not at all.

@@ -2,7 +2,7 @@
 import markup
 import ./ride { Point }
 import ./ruler { Letter, Tracks }
-import ./trail { Trail, picture_height, picture_width }
+import ./trail { Trail, paint_width, picture_height, picture_width }
 
 // A landscape page of this size fits both A4 and US Letter without scaling.
 const page_width = 279
@@ -67,7 +67,7 @@ pub fn picture(tracks: Tracks) -> Html {
 fn painted(trail: Trail, letter: Letter) -> Html {
   points = trail.points.map(point => "{mm(point.x)},{mm(point.y)}").join(" ")
   """
-    <polyline class="trail-{letter.name}" fill="none" stroke="{paint(letter)}" stroke-width="1.3" stroke-linecap="square" stroke-linejoin="round" points="{points}"/>
+    <polyline class="trail-{letter.name}" fill="none" stroke="{paint(letter)}" stroke-width="{mm(paint_width)}" stroke-linecap="square" stroke-linejoin="round" points="{points}"/>
     """
 }
 

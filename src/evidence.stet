@@ -22,8 +22,15 @@ data Room { line_count: Int, shortest: F64, gap: F64 }
 const large_picture = Room { line_count: 6, shortest: 11.0, gap: 4.5 }
 const small_picture = Room { line_count: 4, shortest: 18.0, gap: 14.0 }
 
-// A line is tried at every third point of a trail, since its neighbors would look the same.
-const ruler_spacing = 3
+// Which of a trail's points a line is tried at, and whether it has to keep off the paint.
+data Search { first: Size, spacing: Spacing, avoids_paint: Bool }
+
+type Spacing = Int where 1 <= it <= widest_spacing
+
+const widest_spacing = 12
+
+// This one decides which rides are discarded, so changing it would move the puzzles.
+const usual_search = Search { first: 0, spacing: 3, avoids_paint: false }
 
 const longest_line = 70.0
 const missing_length = 45.0
@@ -33,6 +40,10 @@ const shallowest_crossing = 15.0
 
 // A line that "misses" stays this many millimeters from the trail, so it doesn't seem to touch.
 const narrowest_miss = 3.0
+
+// A line that meets the trail stays just off its paint, until it's `final_approach` from its end.
+const narrowest_pass = trail.paint_width / 2.0 + 0.05
+const final_approach = 5.0
 
 const fewest_lines = 4
 const least_spread = 10
@@ -63,34 +74,111 @@ pub spec fn Evidence.belongs_to(self, tracks: Tracks, answer: Choice) -> Bool {
     }
 }
 
-pub fn gather(tracks: Tracks, answer: Choice, wheelbase: Int) -> Evidence {
-  claim result.belongs_to(tracks, answer)
-
-  // No line in the wrong direction could be mistaken for the bicycle's length.
-  claim every line in result.reversed {
+// Whether none of the lines could be mistaken for the bicycle's length.
+pub spec fn are_unlike(lines: [Line], wheelbase: Int) -> Bool {
+  every line in lines {
     line.reading is some(reading) and (reading <= wheelbase - 2 or reading >= wheelbase + 2)
   }
+}
+
+pub fn gather(
+  tracks: Tracks,
+  answer: Choice,
+  wheelbase: Int,
+  search: Search = usual_search,
+) -> Evidence {
+  claim result.belongs_to(tracks, answer)
+  claim are_unlike(result.reversed, wheelbase)
 
   // Near a place where the trails cross, a ruler meets the front trail before it reaches the front
   // wheel. Such places would only confuse the key, and so would one that reads the same both ways.
   front = tracks.trail(answer.front)
-  backward_lines = legible_lines(tracks, answer.reversed(), large_picture).filter(line => {
+  backward_lines = legible_lines(tracks, answer.reversed(), large_picture, search).filter(line => {
     line.reading is some(backward)
       and (backward - wheelbase).abs() >= 2
       and measure(line.ruler.reversed(), front) is some(forward)
       and forward.reading == wheelbase
+      and search.allows(forward, front)
   })
 
   reversed = choose(backward_lines, large_picture, F64(wheelbase))
   Evidence {
     right: reversed.filter_map(line => measure(line.ruler.reversed(), front)),
     reversed,
-    swapped: choose(legible_lines(tracks, answer.swapped(), small_picture), small_picture),
+    swapped: choose(legible_lines(tracks, answer.swapped(), small_picture, search), small_picture),
     swapped_and_reversed: choose(
-      legible_lines(tracks, answer.swapped().reversed(), small_picture),
+      legible_lines(tracks, answer.swapped().reversed(), small_picture, search),
       small_picture,
     ),
   }
+}
+
+// Chooses a picture's lines again if a ruler on one of them would meet the paint too soon. The ride
+// can't be discarded for that, since its number would get another puzzle. So if no better lines are
+// found, these stay.
+pub fn keep_off_paint(
+  take lines: Evidence,
+  tracks: Tracks,
+  answer: Choice,
+  wheelbase: Int,
+) -> Evidence {
+  proved require lines.belongs_to(tracks, answer) and are_unlike(lines.reversed, wheelbase)
+  proved require lines.settles(tracks, answer, wheelbase)
+  claim result.belongs_to(tracks, answer) and are_unlike(result.reversed, wheelbase)
+  claim result.settles(tracks, answer, wheelbase)
+
+  var best = lines
+  for spacing in 1..=widest_spacing {
+    for first in 0..spacing {
+      if best.count_on_paint(tracks, answer) == 0 { return best }
+
+      other = gather(tracks, answer, wheelbase, Search { first, spacing, avoids_paint: true })
+      for picture in Picture.all {
+        trial = best.with_lines_of(other, picture)
+        if trial.count_on_paint(tracks, answer) < best.count_on_paint(tracks, answer)
+            and trial.settles(tracks, answer, wheelbase) {
+          best = trial
+        }
+      }
+    }
+  }
+
+  best
+}
+
+type Picture = large | swapped | swapped_and_reversed
+
+fn Evidence.with_lines_of(self, other: Evidence, picture: Picture) -> Evidence {
+  match picture {
+    :large => Evidence { ..self, right: other.right, reversed: other.reversed }
+    :swapped => Evidence { ..self, swapped: other.swapped }
+    :swapped_and_reversed => Evidence { ..self, swapped_and_reversed: other.swapped_and_reversed }
+  }
+}
+
+fn Evidence.count_on_paint(self, tracks: Tracks, answer: Choice) -> Int {
+  (front, rear) = (tracks.trail(answer.front), tracks.trail(answer.front.other()))
+  (@right + @reversed).count(line => not line.is_off_paint(front))
+    + (@swapped + @swapped_and_reversed).count(line => not line.is_off_paint(rear))
+}
+
+fn Search.allows(self, line: Line, front: Trail) -> Bool {
+  not @avoids_paint or line.is_off_paint(front)
+}
+
+// A line with no reading is said never to meet the trail, so it's followed right across the
+// picture.
+fn Line.is_off_paint(self, front: Trail) -> Bool {
+  (reach, gap) = if @reading is none {
+    (trail.picture_width.hypot(trail.picture_height), narrowest_miss)
+  } else {
+    (@length - final_approach, narrowest_pass)
+  }
+
+  // The line doesn't cross the trail, so it's nearest at one of its ends or of the trail's points.
+  (from, to) = (@ruler.from, @ruler.mark(reach))
+  min(front.distance_to(from), front.distance_to(to)) >= gap
+    and front.points.all(point => trail.distance_to_segment(point, from, to) >= gap)
 }
 
 // Whether these lines alone would convince a reader of the answer.
@@ -140,13 +228,20 @@ fn rule_out(lines: [Line], front: Trail) -> Bool {
     and ruler.fails_clearly(lines.map(line => line.ruler), front)
 }
 
-fn legible_lines(tracks: Tracks, choice: Choice, room: Room) -> List<Line> {
+fn legible_lines(
+  tracks: Tracks,
+  choice: Choice,
+  room: Room,
+  search: Search = usual_search,
+) -> List<Line> {
   claim are_measured_for(result, tracks, choice)
 
   rulers = tracks.rulers(choice)
   var lines = List<Line>()
-  for at in 0..rulers.size by ruler_spacing {
+  for at in search.first..rulers.size by search.spacing {
     line = measure(rulers[at], tracks.trail(choice.front)) else continue
+    if not search.allows(line, tracks.trail(choice.front)) { continue }
+
     edge_gap = min(trail.distance_to_edge(line.ruler.from), trail.distance_to_edge(line.end()))
     if line.length >= room.shortest and edge_gap >= room.gap / 2.0 { lines.push(line) }
   }

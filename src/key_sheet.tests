@@ -56,7 +56,9 @@ test "every arrow in the key is a ruler laid for its heading, and reads true" (
   check_arrows(number)
 }
 
-test "an arrow that grazes the trail on its way still reads true" { check_arrows(500_657) }
+test "an arrow that grazes the trail on its way still reads true" {
+  check_arrows(each(148, 500_657))
+}
 
 fn check_arrows(number: puzzle.Number) {
   (sheet, key) = pages(number)
@@ -142,9 +144,9 @@ test "no dashed line comes to the paint, however far it's followed" (number: puz
   expect arrows_on_paint(number).all(arrow => arrow.label is not none)
 }
 
-// The numbers are fixed, because about one ride in 400 has no room for four arrows that are off the
-// paint, and its puzzle can't be discarded. 148 is the first. NOTES.md asks the owner about those.
-test "every arrow keeps off the paint until its end, where the ride has room for that" {
+// The numbers are fixed, because for about one ride in 500, no four arrows off the paint are found,
+// and its puzzle can't be discarded. 148 is the first. NOTES.md asks the owner about those.
+test "every arrow keeps off the paint until its end, in all but a rare key" {
   set_time_limit(120s)
   number = each(100..160)
   expect arrows_on_paint(number).size == if number == 148 { 2 } else { 0 }

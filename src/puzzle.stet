@@ -17,6 +17,7 @@ pub type Puzzle {
   claim @tracks.has_only_answer(@answer, @wheelbase)
   claim @evidence.belongs_to(@tracks, @answer)
   claim @evidence.settles(@tracks, @answer, @wheelbase)
+  claim evidence.are_unlike(@evidence.reversed, @wheelbase)
 
 const loop_chance = 0.4
 
@@ -41,7 +42,8 @@ pub fn make(number: Number) -> Puzzle uses nothing {
 
     lines = evidence.gather(tracks, answer, wheelbase)
     if lines.settles(tracks, answer, wheelbase) {
-      return Puzzle { number, tracks, answer, wheelbase, evidence: lines }
+      clearest = evidence.keep_off_paint(lines, tracks, answer, wheelbase)
+      return Puzzle { number, tracks, answer, wheelbase, evidence: clearest }
     }
   }
 }

@@ -6,6 +6,9 @@ import ./ride { Point, Ride }
 pub const picture_width = 250.0
 pub const picture_height = 116.0
 
+// A trail's points run along the middle of its paint.
+pub const paint_width = 1.3
+
 // How close a trail may come to the top or the bottom of the picture.
 const top_and_bottom_margin = 7.0
 
