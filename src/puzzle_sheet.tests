@@ -52,6 +52,29 @@ test "the sheet lets the club skip only what the ruler test does" {
   for tenth in 80..=100 { expect club.strays(tracks, guess, F64(tenth) / 10.0, 5.0) }
 }
 
+// Returns how many of a ruler's meetings with the other trail the sheet tells the club to note.
+fn meetings_to_note(sheet: paper.Page) -> Int {
+  prose = key_reader.words_on(sheet).map(each => each.text).join(" ")
+  if prose.contains("note every length") { return Int.max_value() }
+  if prose.contains("note both lengths") { 2 } else { 1 }
+}
+
+// Checks that a club that guessed right notes the bicycle's length wherever it lays its ruler.
+fn check_length_turns_up(number: Number) {
+  sheet = paper.print(draw(number, puzzle.make(number).tracks).xml())
+  (tracks, noted) = (club.tracks_on(sheet), meetings_to_note(sheet))
+  [(guess, length)] = club.solve(tracks) else panic("a puzzle has one solution")
+  (front, rear) = tracks.front_and_rear(guess)
+  for at in 1..rear.size - 1 {
+    short_of_wheel = club.ahead(rear, at, guess.direction, F64(length) - 3.0)
+    expect club.crossings(rear[at], short_of_wheel, front) < noted
+  }
+}
+
+test "the bicycle's length is noted even where it's the ruler's third meeting" {
+  check_length_turns_up(9)
+}
+
 test "both trails are written from edge to edge, left to right, in even steps" (number: Number) {
   sheet = draw(number, puzzle.make(number).tracks).xml()
   expect sheet.count("points=\"0,") == 2
