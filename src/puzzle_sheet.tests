@@ -75,6 +75,11 @@ test "the bicycle's length is noted even where it's the ruler's third meeting" {
   check_length_turns_up(9)
 }
 
+test "the bicycle's length is among those noted, everywhere on any sheet" (number: Number) {
+  set_time_limit(120s)
+  check_length_turns_up(number)
+}
+
 test "both trails are written from edge to edge, left to right, in even steps" (number: Number) {
   sheet = draw(number, puzzle.make(number).tracks).xml()
   expect sheet.count("points=\"0,") == 2
