@@ -33,8 +33,8 @@ fn instructions() -> Html {
     <text y="19">Guess the rear trail and the direction. Lay a ruler the way that trail</text>
     <text y="24">is heading, and measure from there to the other trail. Try every bend.</text>
     <text y="29">If you guessed right, the same length turns up every time.</text>
-    <text y="36">Where the ruler meets the other trail twice, note both lengths. Skip a</text>
-    <text y="41">place only if your length would end outside the picture.</text>
+    <text y="36">If the ruler meets the other trail more than once, note every length.</text>
+    <text y="41">Skip a place only if your length would end outside the picture.</text>
     <text y="46">The bicycle is under {ruler.ruler_length} mm long.</text>
     """
 }
