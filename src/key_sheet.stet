@@ -50,7 +50,7 @@ pub fn draw(solved: Puzzle) -> Html uses nothing {
     <g transform="translate(57 152)">{bar_chart(answer.reversed(), lines.reversed, :failed)}</g>
     <g transform="translate(100.5 152)">{small_picture(solved.tracks, answer.swapped(), lines.swapped)}</g>
     <g transform="translate(184.5 152)">{small_picture(solved.tracks, answer.swapped().reversed(), lines.swapped_and_reversed)}</g>
-    <text x="264.5" y="202" font-size="2.8" text-anchor="end">The small pictures are reduced. Their numbers are millimeters on the puzzle.</text>
+    <text x="264.5" y="202" font-size="2.8" text-anchor="end">Lengths are to the middle of the paint. The small pictures are reduced. Their numbers are millimeters on the puzzle.</text>
     """
 
   drawing.page(

@@ -35,7 +35,7 @@ fn instructions() -> Html {
     <text y="29">If you guessed right, the same length turns up every time.</text>
     <text y="36">If the ruler meets the other trail more than once, note every length.</text>
     <text y="41">Skip a place only if your length would end outside the picture.</text>
-    <text y="46">The bicycle is under {ruler.ruler_length} mm long.</text>
+    <text y="46">Measure to the middle of the paint. The bicycle is under {ruler.ruler_length} mm long.</text>
     """
 }
 

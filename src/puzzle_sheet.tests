@@ -37,6 +37,7 @@ test "the sheet offers all four answers, and states the rule that they're judged
   expect rows == club.guesses.map(guess => "{guess.front} in front, riding {guess.direction}")
   prose = words.map(each => each.text).join(" ")
   expect prose.contains("A rear wheel can’t steer. It always points straight at the front wheel,")
+  expect prose.contains("Measure to the middle of the paint.")
   expect prose.contains("The bicycle is under 100 mm long.")
 }
 
