@@ -28,6 +28,13 @@ test "a random puzzle shows the number that makes it again" with scenarios {
   })
 }
 
+test "a random puzzle isn't always the same one" with scenarios {
+  with_tool(() => {
+    numbers = List.filled_by(3, _ => number_on(run_command("puzzle").stdout))
+    expect numbers.any(number => number != numbers[0])
+  })
+}
+
 test "a key has the same trails as its puzzle" with scenarios {
   number = each(7, 999_999, Int.max_value())
   with_tool(() => {
