@@ -8,6 +8,9 @@
   their last 5 mm? That's about 1 key in 500, such as 148. Here it keeps an arrow that touches the
   paint early, whose number is still right for where it ends. It could show fewer arrows instead.
   Discarding the ride would change which puzzle a number gives, against rule 6.
+- May one trail hide the other? Here A is painted over B, so where the rider goes straight, B can be
+  out of sight. That's for 15 mm or more in about 1 puzzle in 100, and for 43 mm in 5096. See-through
+  paint would show both.
 
 ## Rules that must always hold
 1. The trails come from one bicycle. Its rear wheel always points at its front wheel, a fixed
@@ -25,6 +28,7 @@
 ## Other rules
 - A bicycle is a whole number of millimeters long on the page, from 24 to 34. The puzzle sheet says
   only that it's under 100.
+- Lengths and misses are measured to the middle of the paint, which is 1.3 mm wide.
 - Both trails cross the picture from its left edge to its right edge, once, so "left to right" has
   one meaning even when the ride loops.
 - In the ruler test, any place where the ruler meets the other trail counts, and not just the first.

@@ -56,8 +56,7 @@ test "the sheet lets the club skip only what the ruler test does" {
 // Returns how many of a ruler's meetings with the other trail the sheet tells the club to note.
 fn meetings_to_note(sheet: paper.Page) -> Int {
   prose = key_reader.words_on(sheet).map(each => each.text).join(" ")
-  if prose.contains("note every length") { return Int.max_value() }
-  if prose.contains("note both lengths") { 2 } else { 1 }
+  if prose.contains("note every length") { Int.max_value() } else { 1 }
 }
 
 // Checks that a club that guessed right notes the bicycle's length wherever it lays its ruler.
