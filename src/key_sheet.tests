@@ -145,7 +145,7 @@ test "no dashed line comes to the paint, however far it's followed" (number: puz
 }
 
 // The numbers are fixed, because for about one ride in 500, no four arrows off the paint are found,
-// and its puzzle can't be discarded. 148 is the first. NOTES.md asks the owner about those.
+// and its puzzle can't be discarded. 148 is the first.
 test "every arrow keeps off the paint until its end, in all but a rare key" {
   set_time_limit(120s)
   number = each(100..160)
@@ -155,6 +155,11 @@ test "every arrow keeps off the paint until its end, in all but a rare key" {
 fn labels(panel: Panel) -> List<Int> { panel.arrows.filter_map(arrow => arrow.label) }
 
 fn spread(panel: Panel) -> Int { (labels(panel).max() else 0) - (labels(panel).min() else 0) }
+
+test "a key keeps its four arrows where no four are off the paint" {
+  panels = key_reader.panels_on(pages(148).1)
+  expect panels[..2].map(labels) == [[24, 24, 24, 24], [13, 52, 27, 13]]
+}
 
 test "the key passes only the club's answer, and its arrows bear out each finding" (
   number: puzzle.Number,
