@@ -47,6 +47,11 @@ pub fn Picture.locate(self, dot: Dot) -> Dot {
   Dot { x: (dot.x - @area.corner.x) / @scale, y: (dot.y - @area.corner.y) / @scale }
 }
 
+// Returns where on the page this picture has a dot of the full-size picture.
+pub fn Picture.place(self, dot: Dot) -> Dot {
+  Dot { x: @area.corner.x + dot.x * @scale, y: @area.corner.y + dot.y * @scale }
+}
+
 pub fn tracks_on(page: Page) -> Tracks { tracks_in(page, pictures_on(page)[0]) }
 
 pub fn tracks_in(page: Page, picture: Picture) -> Tracks {

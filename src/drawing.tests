@@ -1,7 +1,7 @@
 // These tests look at both finished pages as they come out of a printer.
 import ./club
 import ./key_sheet
-import ./paper { Dot, Page }
+import ./paper { Color, Dot, Page, contrast }
 import ./puzzle
 import ./puzzle_sheet
 
@@ -13,18 +13,12 @@ fn printed_pages(number: puzzle.Number) -> List<Page> {
   ]
 }
 
-// Returns how light a color is when it's printed in gray, from 0 to 1.
-fn lightness(color: Str) -> F64 {
-  rgb = color.trim_prefix("#").parse_digits(16) else panic("{color} isn't a color")
-  (0.3 * F64(rgb >> 16) + 0.59 * F64((rgb >> 8) & 255) + 0.11 * F64(rgb & 255)) / 255.0
-}
-
 // Whether the mark's ink at this dot is on the page, isn't painted over, and stands out in gray.
 fn shows(page: Page, index: Int, ink: Str, dot: Dot) -> Bool {
   top = page.marks.find_last_where(mark => mark.covers(dot)) else return false
   top < index
     and page.marks[index].window.has(dot)
-    and (lightness(ink) - lightness(page.marks[top].fill)).abs() > 0.2
+    and contrast(Color(ink), Color(page.marks[top].fill)) > 0.2
 }
 
 test "a page fits both A4 and US Letter, sideways and at full size" {
@@ -54,9 +48,7 @@ test "every word, line and trail can be seen" (number: puzzle.Number) {
   }
 }
 
-test "the two paints differ in gray" {
-  expect (lightness(paint(:a)) - lightness(paint(:b))).abs() > 0.3
-}
+test "the two paints differ in gray" { expect contrast(Color(paint(:a)), Color(paint(:b))) > 0.3 }
 
 test "each trail has its own letter beside both of its ends" (number: puzzle.Number) {
   set_time_limit(120s)
@@ -84,4 +76,30 @@ fn disc_beside(end: Dot, letter: Str, badges: [club.Badge]) -> Dot {
   near = badges.filter(badge => badge.letter == letter and paper.distance(badge.center, end) < 5.5)
   expect near.size == 1
   near[0].center
+}
+
+fn disc_color(page: Page, letter: Str) -> Color {
+  badge = club.badges_on(page).first_where(badge => badge.letter == letter)
+  Color(badge?.color else panic("no disc has {letter} on it"))
+}
+
+test "both paints show where the trails run together" {
+  (number, left, right) = each((5096, 2.0, 44.0), (600, 112.0, 139.0), (763, 169.0, 189.0))
+  for page in printed_pages(number) {
+    tracks = club.tracks_on(page)
+    for picture in club.pictures_on(page) {
+      marks = page.marks[..end_of_paint(page, picture)]
+      for (trail, other) in [(tracks.a, disc_color(page, "B")), (tracks.b, disc_color(page, "A"))] {
+        for dot in trail.filter(dot => left <= dot.x <= right) {
+          expect contrast(paper.color_at(marks, picture.place(dot)), other) > 0.15
+        }
+      }
+    }
+  }
+}
+
+// Returns how many of the page's marks have been made by the time that a picture's paint is all on.
+fn end_of_paint(page: Page, picture: club.Picture) -> Int {
+  last = page.marks.find_last_where(mark => mark.shape is :curve(_) and mark.window == picture.area)
+  1 + (last else panic("a picture has no paint"))
 }

@@ -35,6 +35,12 @@ test "the club finds the key's answer, and the other three fail by 5 mm" (number
   }
 }
 
+test "a puzzle whose trails run together has its answer" {
+  (number, front, length) = each((5096, "B", 26), (600, "A", 25))
+  right = key_reader.panels_on(pages(number).1)[0]
+  expect right.guess == Guess { front, direction: "left to right" } and labels(right)[0] == length
+}
+
 test "each of the key's three pictures has the puzzle's trails" (number: puzzle.Number) {
   set_time_limit(120s)
   (sheet, key) = pages(number)

@@ -3,6 +3,7 @@
 //
 // It knows only the SVG that the pages use, and panics at anything else, so that a new attribute
 // can't move or hide a mark unnoticed.
+import ./club
 
 pub data Dot { x: F64, y: F64 }
 
@@ -47,6 +48,37 @@ pub fn Mark.covers(self, dot: Dot) -> Bool {
     :disc(center, radius) => distance(center, dot) < radius
     else => false
   }
+}
+
+// Each part is from 0 to 1.
+pub data Color { red: F64, green: F64, blue: F64 }
+
+pub fn Color.new(code: Str) -> Color {
+  rgb = code.trim_prefix("#").parse_digits(16) else panic("{code} isn't a color")
+  Color {
+    red: F64(rgb >> 16) / 255.0,
+    green: F64((rgb >> 8) & 255) / 255.0,
+    blue: F64(rgb & 255) / 255.0,
+  }
+}
+
+// Returns how far apart two colors are when they're printed in gray. Black and white are 1 apart.
+pub fn contrast(one: Color, other: Color) -> F64 { (one.lightness() - other.lightness()).abs() }
+
+fn Color.lightness(self) -> F64 { 0.3 * @red + 0.59 * @green + 0.11 * @blue }
+
+// Returns the color that the boxes, discs and curves among these marks leave at a dot.
+pub fn color_at(marks: [Mark], dot: Dot) -> Color {
+  var color = Color("#ffffff")
+  for mark in marks {
+    if not mark.window.has(dot) { continue }
+    if mark.covers(dot) { color = Color(mark.fill) }
+    if mark.shape is :curve(dots) and club.distance_to_trail(dot, dots) < mark.stroke_width / 2.0 {
+      color = Color(mark.stroke)
+    }
+  }
+
+  color
 }
 
 type Attributes = Map<Text, Text>
