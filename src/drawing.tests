@@ -103,3 +103,94 @@ fn end_of_paint(page: Page, picture: club.Picture) -> Int {
   last = page.marks.find_last_where(mark => mark.shape is :curve(_) and mark.window == picture.area)
   1 + (last else panic("a picture has no paint"))
 }
+
+// What the paper looks like with no paint on it, with either paint alone, and with both.
+data Looks { ground: Color, a: Color, b: Color, both: Color }
+
+// Reads the looks from one sheet. Every other picture has to match them, whatever its answer is.
+fn sample_looks() -> Looks {
+  sheet = printed_pages(5096)[0]
+  (picture, tracks) = (club.pictures_on(sheet)[0], club.tracks_on(sheet))
+  shared_dot = tracks.a.first_where(dot => club.distance_to_trail(dot, tracks.b) < 0.1)
+  Looks {
+    ground: paper.color_at(sheet.marks, picture.place(Dot { x: 1.0, y: 1.0 })),
+    a: disc_color(sheet, "A"),
+    b: disc_color(sheet, "B"),
+    both: paper.color_at(
+      sheet.marks,
+      picture.place(shared_dot else panic("the trails never meet")),
+    ),
+  }
+}
+
+// Returns how a dot should look, which depends only on whose 1.3 mm of paint it's in.
+fn Looks.at(self, dot: Dot, tracks: club.Tracks) -> Color {
+  is_in_a = club.distance_to_trail(dot, tracks.a) < 0.65
+  is_in_b = club.distance_to_trail(dot, tracks.b) < 0.65
+  match (is_in_a, is_in_b) {
+    (false, false) => @ground
+    (true, false) => @a
+    (false, true) => @b
+    (true, true) => @both
+  }
+}
+
+// Returns dots at every millimeter of a trail: on its middle, and just inside and outside each
+// edge.
+fn dots_across(trail: [Dot]) -> List<Dot> {
+  var dots = List<Dot>()
+  for at in 1..trail.size - 1 {
+    for offset in [-0.7, -0.6, 0.0, 0.6, 0.7] {
+      (middle, ahead) = (trail[at], club.ahead(trail, at, "left to right", offset))
+      dots.push(Dot { x: middle.x + (ahead.y - middle.y), y: middle.y - (ahead.x - middle.x) })
+    }
+  }
+
+  dots.filter(dot => 0.0 < dot.x < 250.0)
+}
+
+fn check_looks(number: puzzle.Number) {
+  (looks, pages) = (sample_looks(), printed_pages(number))
+  tracks = club.tracks_on(pages[0])
+  dots = dots_across(tracks.a) + dots_across(tracks.b)
+  wanted = dots.map(dot => looks.at(dot, tracks))
+  for page in pages {
+    for picture in club.pictures_on(page) {
+      marks = page.marks[..end_of_paint(page, picture)]
+      for i, dot in dots {
+        expect paper.color_at(marks, picture.place(dot)) == wanted[i]
+      }
+    }
+  }
+}
+
+test "an overlap is unlike either paint and the ground, even in gray, and favors neither trail" {
+  Looks { ground, a, b, both } = sample_looks()
+  for other in [ground, a, b] { expect contrast(both, other) > 0.15 }
+  expect contrast(both, a).is_near(contrast(both, b), 0.01)
+}
+
+test "a place's color tells which paints are on it, and nothing else" (number: puzzle.Number) {
+  set_time_limit(120s)
+  check_looks(number)
+}
+
+// Both of 763's trails cross themselves, and each other, in a loop.
+test "the colors hold along a shared stretch, at a crossing and where a trail crosses itself" {
+  check_looks(each(5096, 600, 763))
+}
+
+test "the key's arrows, dots and labels lie over the paint" (number: puzzle.Number) {
+  set_time_limit(120s)
+  key = printed_pages(number)[1]
+  for picture in club.pictures_on(key) {
+    for mark in key.marks[..end_of_paint(key, picture)] {
+      match mark.shape {
+        :line(at, _) | :disc(at, _) | :words(_, at, _) => expect not picture.area.has(at)
+        :polygon(corners) => expect not picture.area.has(corners[0])
+        :box(area) => expect area == picture.area or not picture.area.has(area.corner)
+        :curve(_) => {}
+      }
+    }
+  }
+}
