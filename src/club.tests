@@ -56,7 +56,11 @@ pub fn tracks_on(page: Page) -> Tracks { tracks_in(page, pictures_on(page)[0]) }
 
 pub fn tracks_in(page: Page, picture: Picture) -> Tracks {
   trails = page.marks.filter(mark => mark.shape is :curve(_) and mark.window == picture.area)
-  expect trails.size == 2
+
+  // A trail may have several coats, if they have the same points and the same color.
+  var distinct = List<(paper.Shape, Text)>()
+  for trail in trails { distinct.push_unique((trail.shape, trail.stroke)) }
+  expect distinct.size == 2
 
   // A trail is known by its color, which has to be the same on every disc with its letter.
   badges = badges_on(page)

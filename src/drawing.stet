@@ -17,7 +17,7 @@ pub const picture_top = 27.0
 
 const letter_radius = 2.8
 
-// One paint is dark and the other light, so that they still differ when printed in gray.
+// One paint is dark and the other light, so that they and their mix still differ in gray.
 table paint(letter: Letter) -> Str {
   :a => "#2456a6"
   :b => "#f5b02e"
@@ -51,6 +51,10 @@ pub fn page(title: Str, subtitle: Str, corner_note: Str, body: Html) -> Html {
 }
 
 // Draws the trails with the picture's top left corner at the origin.
+//
+// B gets a second, see-through coat. That leaves its own color as it was, and makes an even mix
+// wherever A covered it, so neither trail is on top. A blend mode such as multiply would give a mix
+// that's too like A in gray.
 pub fn picture(tracks: Tracks) -> Html {
   (width, height) = (mm(picture_width), mm(picture_height))
   """
@@ -58,6 +62,7 @@ pub fn picture(tracks: Tracks) -> Html {
     <svg width="{width}" height="{height}">
     {painted(tracks.b, :b)}
     {painted(tracks.a, :a)}
+    <g stroke-opacity="0.5">{painted(tracks.b, :b)}</g>
     </svg>
     <rect width="{width}" height="{height}" fill="none" stroke="#8a8578" stroke-width="0.3"/>
     """

@@ -31,6 +31,7 @@ test "every word, line and trail can be seen" (number: puzzle.Number) {
   set_time_limit(120s)
   for page in printed_pages(number) {
     for index, mark in page.marks {
+      expect mark.stroke_opacity == 1.0 or mark.shape is :curve(_)
       match mark.shape {
         :words(_, at, size) => {
           expect size >= 2.0
@@ -112,14 +113,13 @@ fn sample_looks() -> Looks {
   sheet = printed_pages(5096)[0]
   (picture, tracks) = (club.pictures_on(sheet)[0], club.tracks_on(sheet))
   shared_dot = tracks.a.first_where(dot => club.distance_to_trail(dot, tracks.b) < 0.1)
+    else panic("the trails never meet")
+
   Looks {
     ground: paper.color_at(sheet.marks, picture.place(Dot { x: 1.0, y: 1.0 })),
     a: disc_color(sheet, "A"),
     b: disc_color(sheet, "B"),
-    both: paper.color_at(
-      sheet.marks,
-      picture.place(shared_dot else panic("the trails never meet")),
-    ),
+    both: paper.color_at(sheet.marks, picture.place(shared_dot)),
   }
 }
 
@@ -135,8 +135,7 @@ fn Looks.at(self, dot: Dot, tracks: club.Tracks) -> Color {
   }
 }
 
-// Returns dots at every millimeter of a trail: on its middle, and just inside and outside each
-// edge.
+// Returns dots all along a trail: on its middle, and just inside and outside each edge.
 fn dots_across(trail: [Dot]) -> List<Dot> {
   var dots = List<Dot>()
   for at in 1..trail.size - 1 {

@@ -23,6 +23,7 @@ pub data Mark {
   fill: Text,
   stroke: Text,
   stroke_width: F64,
+  stroke_opacity: F64,
   is_dashed: Bool,
   window: Area,  // Whatever lies outside this is cut off.
 }
@@ -67,6 +68,14 @@ pub fn contrast(one: Color, other: Color) -> F64 { (one.lightness() - other.ligh
 
 fn Color.lightness(self) -> F64 { 0.3 * @red + 0.59 * @green + 0.11 * @blue }
 
+fn Color.under(self, coat: Color, opacity: F64) -> Color {
+  Color {
+    red: @red * (1.0 - opacity) + coat.red * opacity,
+    green: @green * (1.0 - opacity) + coat.green * opacity,
+    blue: @blue * (1.0 - opacity) + coat.blue * opacity,
+  }
+}
+
 // Returns the color that the boxes, discs and curves among these marks leave at a dot.
 pub fn color_at(marks: [Mark], dot: Dot) -> Color {
   var color = Color("#ffffff")
@@ -74,7 +83,7 @@ pub fn color_at(marks: [Mark], dot: Dot) -> Color {
     if not mark.window.has(dot) { continue }
     if mark.covers(dot) { color = Color(mark.fill) }
     if mark.shape is :curve(dots) and club.distance_to_trail(dot, dots) < mark.stroke_width / 2.0 {
-      color = Color(mark.stroke)
+      color = color.under(Color(mark.stroke), mark.stroke_opacity)
     }
   }
 
@@ -86,7 +95,10 @@ type Attributes = Map<Text, Text>
 // What an element passes on to those inside it.
 data Pen { origin: Dot, scale: F64, window: Area, style: Attributes }
 
-const styles: List<Text> = ["fill", "stroke", "stroke-width", "stroke-dasharray", "font-size"]
+const styles: List<Text> = [
+  "fill", "stroke", "stroke-width", "stroke-opacity", "stroke-dasharray", "font-size",
+]
+
 const measures = "x y width height cx cy r x1 y1 x2 y2 points transform"
 const ignored = "class id d rx font-weight text-anchor stroke-linecap stroke-linejoin"
 
@@ -213,6 +225,7 @@ fn Pen.mark(self, take shape: Shape) -> Mark {
     fill: @style["fill"],
     stroke: @style.get("stroke") else "none",
     stroke_width: @length(@style.get("stroke-width") else "1"),
+    stroke_opacity: number(@style.get("stroke-opacity") else "1"),
     is_dashed: (@style.get("stroke-dasharray") else "none") != "none",
     window: @window,
   }

@@ -82,7 +82,7 @@ test "the bicycle's length is among those noted, everywhere on any sheet" (numbe
 
 test "both trails are written from edge to edge, left to right, in even steps" (number: Number) {
   sheet = draw(number, puzzle.make(number).tracks).xml()
-  expect sheet.count("points=\"0,") == 2
+  expect sheet.count("points=\"0,") == 3  // B has two coats.
 
   tracks = club.tracks_on(paper.print(sheet))
   for trail in [tracks.a, tracks.b] {
