@@ -42,13 +42,16 @@ class Browser:
             if is_wanted(message := json.loads(message)):
                 return message
 
-    def print(self, path, paper):
+    def open(self, path):
         tab = self.call("Target.createTarget", url="about:blank")["targetId"]
         session = self.call("Target.attachToTarget", targetId=tab, flatten=True)["sessionId"]
         self.call("Page.navigate", session, url=path.resolve().as_uri())
         loaded = "new Promise(done => document.readyState == 'complete' ? done() : onload = done)"
         self.call("Runtime.evaluate", session, expression=loaded, awaitPromise=True)
+        return session
 
+    def print(self, path, paper):
+        session = self.open(path)
         width, height = (side / MM_PER_INCH for side in paper)
         options = {"landscape": True, "scale": 1, "paperWidth": width, "paperHeight": height}
         return base64.b64decode(self.call("Page.printToPDF", session, **options)["data"])
@@ -58,11 +61,15 @@ class Browser:
         self.process.wait()
 
 
+def first_page(pdf):
+    return zlib.decompress(re.search(rb"stream\n(.*?)endstream", pdf, re.S)[1]).decode()
+
+
 def picture_width(pdf):
     """Returns how many millimeters wide the first 250 by 116 rectangle is printed."""
-    first_page = zlib.decompress(re.search(rb"stream\n(.*?)endstream", pdf, re.S)[1]).decode()
+    drawing = first_page(pdf)
     scales = [1.0]
-    for line in first_page[: first_page.index("250 116 re")].splitlines():
+    for line in drawing[: drawing.index("250 116 re")].splitlines():
         if line == "q":
             scales.append(scales[-1])
         elif line == "Q":
