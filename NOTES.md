@@ -19,6 +19,11 @@ None.
 7. I can follow each trail from one edge of the picture to the other. The other trail never hides any
    of it. Where they overlap I see that both are there, and neither looks on top, in every picture:
    on screen, printed and in gray.
+8. Measuring only at a guided sheet's spots, I get four equal lengths in exactly one row. It's the
+   answer, and my table is the key's.
+9. The spots, guides and table look alike whatever the answer is. Neither they nor a set's source
+   give it away.
+10. A set repeats no puzzle, and its answers match it page for page.
 
 ## Other rules
 - A bicycle is a whole number of millimeters long on the page, from 24 to 34. The puzzle sheet says
@@ -34,5 +39,16 @@ None.
 - An arrow keeps off the other trail's paint until its last 5 mm, and a dashed one stays 3 mm from
   that trail right across the picture. Where no four arrows keep off the paint, as in key 148, the
   key keeps arrows that touch it sooner. Their numbers are true to the middle of the paint.
+- A guided sheet has four spots on each trail. They're at least 15 mm apart, on one trail or on
+  both, 3 mm from the middle of the other trail and 8 mm from the picture's edges.
+- A reading runs from a spot to the first meeting with the other trail, to the nearest millimeter.
+  It's a miss if the ruler leaves the picture or passes 100 mm first.
+- Each wrong row has a miss or two readings 10 mm apart, and its four rulers alone meet rule 3.
+- Turning a ruler up to 2 degrees moves its length by 3 mm at most, and never makes or removes a
+  miss. A ruler keeps off the other trail's paint until its last 5 mm, and a miss does throughout.
+- If no spots are found for a number, `--guided` writes nothing, exits with 1 and names the next
+  number that has some. That may happen to 1 number in 50 at most.
+- A puzzle is a loop if its rear trail crosses itself. A set skips a loop that it has no room for,
+  and never uses it as a guided or a plain sheet.
 - The exit code is 2 for a wrong command line, and 1 if the page can't be saved. `-o` replaces an
   existing file, whole or not at all.
