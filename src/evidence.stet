@@ -42,8 +42,8 @@ const shallowest_crossing = 15.0
 const narrowest_miss = 3.0
 
 // A line that meets the trail stays just off its paint, until it's `final_approach` from its end.
-const narrowest_pass = trail.paint_width / 2.0 + 0.05
-const final_approach = 5.0
+pub const narrowest_pass = trail.paint_width / 2.0 + 0.05
+pub const final_approach = 5.0
 
 const fewest_lines = 4
 const least_spread = 10
@@ -175,10 +175,7 @@ fn Line.is_off_paint(self, front: Trail) -> Bool {
     (@length - final_approach, narrowest_pass)
   }
 
-  // The line doesn't cross the trail, so it's nearest at one of its ends or of the trail's points.
-  (from, to) = (@ruler.from, @ruler.mark(reach))
-  min(front.distance_to(from), front.distance_to(to)) >= gap
-    and front.points.all(point => trail.distance_to_segment(point, from, to) >= gap)
+  @ruler.keeps_off(front, reach, gap)
 }
 
 // Whether these lines alone would convince a reader of the answer.

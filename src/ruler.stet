@@ -70,6 +70,14 @@ pub fn Ruler.reversed(self) -> Ruler {
   Ruler { from: @from, toward: -@toward }
 }
 
+// Whether the ruler stays `gap` from a trail as far as `reach`. It mustn't cross the trail by then.
+pub fn Ruler.keeps_off(self, other: Trail, reach: F64, gap: F64) -> Bool {
+  // With no crossing, it's nearest at one of its ends or of the trail's points.
+  to = @mark(reach)
+  min(other.distance_to(@from), other.distance_to(to)) >= gap
+    and other.points.all(point => trail.distance_to_segment(point, @from, to) >= gap)
+}
+
 // Lays a ruler at every inner point of the trail that the choice gives to the rear wheel.
 pub fn Tracks.rulers(self, choice: Choice) -> List<Ruler> {
   spec other = if choice.front is :a { @b } else { @a }

@@ -114,6 +114,15 @@ pub fn Trail.distance_to(self, point: Point) -> F64 {
   nearest
 }
 
+// Returns the piece of the trail that runs this many steps each way from its point nearest
+// `middle`.
+pub fn Trail.around(self, middle: Point, steps: Int) -> Trail {
+  require steps >= 2
+
+  at = @points.find_min_by(point => (point - middle).length()) else panic("a trail has points")
+  Trail { points: copy @points[max(at - steps, 0)..min(at + steps + 1, @points.size)] }
+}
+
 // Where a ray meets a trail: how far along the ray, and at how many degrees, from 0 to 90.
 pub data Crossing { distance: F64, angle: F64 }
 
