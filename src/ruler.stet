@@ -38,6 +38,14 @@ pub fn Direction.opposite(self) -> Direction {
 // A possible answer: which trail the front wheel left, and which way the rider went.
 pub data Choice { front: Letter, direction: Direction }
 
+// These are in the order that a sheet lists them.
+pub const choices: List<Choice> = [
+  Choice { front: :a, direction: :rightward },
+  Choice { front: :a, direction: :leftward },
+  Choice { front: :b, direction: :rightward },
+  Choice { front: :b, direction: :leftward },
+]
+
 pub fn Choice.reversed(self) -> Choice {
   claim result.front == @front and result.direction != @direction
 
@@ -88,10 +96,12 @@ pub fn Tracks.rulers(self, choice: Choice) -> List<Ruler> {
       and identical(ruler.toward, other.tangent(i + 1) * sign)
   }
 
+  List.filled_by(@trail(choice.front.other()).points.size - 2, i => @ruler_at(choice, i + 1))
+}
+
+pub fn Tracks.ruler_at(self, choice: Choice, at: Int) -> Ruler {
   rear = @trail(choice.front.other())
-  List.filled_by(rear.points.size - 2, i => {
-    Ruler { from: rear.points[i + 1], toward: rear.tangent(i + 1) * choice.direction.sign }
-  })
+  Ruler { from: rear.points[at], toward: rear.tangent(at) * choice.direction.sign }
 }
 
 // Returns how far the ruler's mark at `length` is from the trail, in hundredths of a millimeter.

@@ -1,0 +1,83 @@
+// The eight places where a guided sheet has the club lay its ruler, and the rules that they meet.
+import ./reading
+import ./ride { Point }
+import ./ruler { Choice, Letter, Ruler, Tracks }
+import ./trail
+
+pub const per_trail = 4
+
+// Each has a hundredth of a millimeter to spare, for the rounding of the page's numbers.
+const gap_to_spot = 15.01
+const gap_to_trail = 3.01
+const gap_to_edge = 8.01
+
+const least_spread = 10
+
+// Which of each trail's points are spots, in order along it from the left edge.
+pub data Spots { a: List<Int>, b: List<Int> }
+
+pub fn Spots.on(self, letter: Letter) -> [Int] {
+  if letter is :a { @a } else { @b }
+}
+
+pub fn name(letter: Letter, index: Int) -> Text { "{letter.text}{index + 1}" }
+
+// Lays a ruler at each spot of the trail that the choice gives to the rear wheel.
+pub fn Spots.rulers(self, tracks: Tracks, choice: Choice) -> List<Ruler> {
+  @on(choice.front.other()).map(at => tracks.ruler_at(choice, at))
+}
+
+// Returns the rulers at a trail's spots that point from left to right.
+pub fn Spots.guides(self, tracks: Tracks, letter: Letter) -> List<Ruler> {
+  @rulers(tracks, Choice { front: letter.other(), direction: :rightward })
+}
+
+// Returns the readings for a choice's row of the table. None is a miss.
+pub fn Spots.row(self, tracks: Tracks, choice: Choice) -> List<Int?> {
+  @rulers(tracks, choice).map(along => reading.of(along, tracks.trail(choice.front)))
+}
+
+// Whether a beginner who measures only at these spots is sure to come to the answer.
+pub fn Spots.settle(self, tracks: Tracks, answer: Choice, wheelbase: Int) -> Bool {
+  @a.size == per_trail
+    and @b.size == per_trail
+    and ruler.choices.all(choice => choice == answer or @rule_out(tracks, choice))
+    and @row(tracks, answer).all(length => length == wheelbase)
+    and @a.all(at => is_usable(tracks, :a, at))
+    and @b.all(at => is_usable(tracks, :b, at))
+    and @are_spaced(tracks)
+}
+
+fn Spots.rule_out(self, tracks: Tracks, choice: Choice) -> Bool {
+  looks_wrong(@row(tracks, choice))
+    and ruler.fails_clearly(@rulers(tracks, choice), tracks.trail(choice.front))
+}
+
+fn looks_wrong(row: [Int?]) -> Bool {
+  row.any(
+    short => short is none or row.any(long => {
+      short is some(low) and long is some(high) and high - low >= least_spread
+    })
+  )
+}
+
+fn Spots.are_spaced(self, tracks: Tracks) -> Bool {
+  places = @a.map(at => tracks.a.points[at]) + @b.map(at => tracks.b.points[at])
+  for i, place in places {
+    if not places[..i].all(earlier => are_apart(earlier, place)) { return false }
+  }
+
+  true
+}
+
+pub fn are_apart(one: Point, other: Point) -> Bool { (one - other).length() >= gap_to_spot }
+
+// Whether this point of a trail could be a spot, whichever the others are.
+pub fn is_usable(tracks: Tracks, letter: Letter, at: Int) -> Bool {
+  choice = Choice { front: letter.other(), direction: :rightward }
+  (place, other) = (tracks.trail(letter).points[at], tracks.trail(choice.front))
+  trail.distance_to_edge(place) >= gap_to_edge
+    and other.distance_to(place) >= gap_to_trail
+    and reading.is_easy(tracks.ruler_at(choice, at), other)
+    and reading.is_easy(tracks.ruler_at(choice.reversed(), at), other)
+}
