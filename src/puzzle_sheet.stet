@@ -5,7 +5,7 @@ import ./drawing { mm }
 import ./puzzle { Number }
 import ./ruler { Choice, Direction, Letter, Tracks }
 
-const diagram: Html = embed "diagram.html"
+pub const diagram: Html = embed "diagram.html"
 
 pub fn draw(number: Number, tracks: Tracks) -> Html uses nothing {
   body: Html = """
@@ -17,6 +17,10 @@ pub fn draw(number: Number, tracks: Tracks) -> Html uses nothing {
     <g transform="translate(202 153)">{answer_form()}</g>
     """
 
+  page(number, body)
+}
+
+pub fn page(number: Number, body: Html) -> Html {
   drawing.page(
     "Which way did it ride?",
     "A bicycle rolled through wet paint and left these two trails. Which is the front wheel’s, and which way was the rider going?",
