@@ -107,3 +107,47 @@ fn name_above(cell: Area, words: [Words]) -> Text {
 
   above.max_by(each => each.at.y)?.text else panic("a column has no name")
 }
+
+// Returns the place this far from the spot, on a ruler that's laid through one of its marks, and
+// then turned.
+pub fn Spot.along(self, mark: Str, length: F64, degrees: F64 = 0.0) -> Dot {
+  (back, ahead) = if mark == "square" { (@ring, @square) } else { (@square, @ring) }
+  angle = (ahead.y - back.y).atan2(ahead.x - back.x) + degrees.to_radians()
+  Dot { x: @at.x + angle.cos() * length, y: @at.y + angle.sin() * length }
+}
+
+// Returns how far that ruler runs before it meets the trail, or none for a miss.
+pub fn Spot.measure(self, mark: Str, trail: [Dot], degrees: F64 = 0.0) -> F64? {
+  var short = 0.0, long = 100.0
+  if club.crossings(@at, @along(mark, long, degrees), trail) == 0 { return none }
+
+  while long - short > 0.001 {
+    length = (short + long) / 2.0
+    if club.crossings(@at, @along(mark, length, degrees), trail) == 0 {
+      short = length
+    } else {
+      long = length
+    }
+  }
+
+  long
+}
+
+pub fn Row.spots(self, all: [Spot]) -> List<Spot> {
+  @columns.map(name => all.first_where(spot => spot.name == name) else panic("there's no {name}"))
+}
+
+pub fn Row.lengths(self) -> List<Int> { @cells.filter_map(cell => cell.to_int()) }
+
+// Follows the sheet's instructions, and returns the table as it's handed in.
+pub fn fill_in(sheet: Page) -> List<Row> {
+  (tracks, spots) = (club.tracks_on(sheet), spots_on(sheet))
+  table_on(sheet).map(row => {
+    cells: List<Text> = row.spots(spots).map(spot => {
+      length = spot.measure(row.mark, tracks.front_and_rear(row.guess).0) else return "miss"
+      length.to_fixed(0)
+    })
+
+    Row { ..row, is_ticked: cells.all(cell => cell == cells[0] and cell != "miss"), cells }
+  })
+}

@@ -1,0 +1,29 @@
+// Rule 9. Each of these guesses looks only at where the spots are, so it should be right about half
+// the time.
+test "few numbers are refused, and the pattern of the spots doesn't point to the answer" {
+  set_time_limit(300s)
+  var made_count = 0, wins = [0; 4]
+  for number in 200..400 {
+    made = make(puzzle.make(number)) else continue
+    (tracks, answer) = (made.solved.tracks, made.solved.answer)
+
+    // These are measured from the middle of the picture, the way that the rider went.
+    [front, rear] = [answer.front, answer.front.other()].map(letter => {
+      guides = made.markings.spots.guides(tracks, letter)
+      guides.map(guide => (guide.from.x - 125.0) * answer.direction.sign).sorted()
+    }) else panic("there are two trails")
+
+    made_count += 1
+    for guess, is_right in [
+      (front + rear).sum() > 0.0,
+      max(front[3], rear[3]) > -min(front[0], rear[0]),
+      front.sum() > rear.sum(),
+      front[3] - front[0] > rear[3] - rear[0],
+    ] {
+      if is_right { wins[guess] += 1 }
+    }
+  }
+
+  expect made_count >= 196
+  expect wins.all(count => 75 <= count <= 125)
+}
