@@ -12,6 +12,14 @@ pub fn middle_of(area: Area) -> Dot {
   Dot { x: area.corner.x + area.width / 2.0, y: area.corner.y + area.height / 2.0 }
 }
 
+// Returns dots all over an area.
+pub fn dots_in(area: Area) -> List<Dot> {
+  List.filled_by(45, i => Dot {
+    x: area.corner.x + area.width * F64(i % 9) / 8.0,
+    y: area.corner.y + area.height * F64(i / 9) / 4.0,
+  })
+}
+
 // Returns what kind of end mark this is, if any, and where.
 fn end_mark(mark: Mark) -> (Text, Dot)? {
   if mark.fill != "#ffffff" or mark.stroke == "none" { return none }

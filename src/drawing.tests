@@ -1,5 +1,8 @@
-// These tests look at both finished pages as they come out of a printer.
+// These tests look at the finished pages as they come out of a printer.
 import ./club
+import ./guided
+import ./guided_key
+import ./guided_sheet
 import ./key_sheet
 import ./paper { Color, Dot, Page, contrast }
 import ./puzzle
@@ -10,6 +13,14 @@ fn printed_pages(number: puzzle.Number) -> List<Page> {
   [
     paper.print(puzzle_sheet.draw(number, made.tracks).xml()),
     paper.print(key_sheet.draw(made).xml()),
+  ]
+}
+
+fn guided_pages(number: puzzle.Number) -> List<Page> {
+  made = guided.make(puzzle.make(number)) else return []
+  [
+    paper.print(guided_sheet.draw(number, made.solved.tracks, made.markings).xml()),
+    paper.print(guided_key.draw(made).xml()),
   ]
 }
 
@@ -29,13 +40,18 @@ test "a page fits both A4 and US Letter, sideways and at full size" {
 
 test "every word, line and trail can be seen" (number: puzzle.Number) {
   set_time_limit(120s)
-  for page in printed_pages(number) {
+  for page in printed_pages(number) + guided_pages(number) {
     for index, mark in page.marks {
       expect mark.stroke_opacity == 1.0 or mark.shape is :curve(_)
       match mark.shape {
         :words(_, at, size) => {
           expect size >= 2.0
           expect shows(page, index, mark.fill, Dot { x: at.x, y: at.y - size / 3.0 })
+        }
+        :line(from, to) if mark.stroke == "#23262d" => {
+          // This is a guide, which is seen between its dot and the marks on its ends.
+          between = Dot { x: (from.x + 3.0 * to.x) / 4.0, y: (from.y + 3.0 * to.y) / 4.0 }
+          expect mark.stroke_width >= 0.3 and shows(page, index, mark.stroke, between)
         }
         :line(_, to) => expect mark.stroke_width >= 0.3 and shows(page, index, mark.stroke, to)
         :curve(dots) => {

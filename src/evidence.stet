@@ -33,7 +33,7 @@ const widest_spacing = 12
 const usual_search = Search { first: 0, spacing: 3, avoids_paint: false }
 
 const longest_line = 70.0
-const missing_length = 45.0
+pub const missing_length = 45.0
 
 // At fewer degrees than this, it's hard to see just where a line meets a trail.
 const shallowest_crossing = 15.0

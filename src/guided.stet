@@ -1,10 +1,14 @@
 // Adds spots to a puzzle, by trying proposals until one settles it and can be drawn clearly.
-import ./layout { Name }
+import ./layout { Arrows, Name }
 import ./puzzle { Puzzle }
 import ./spot_search
 import ./spots { Spots }
 
-pub type Guided { pub readonly solved: Puzzle, pub readonly markings: Markings }
+pub type Guided {
+  pub readonly solved: Puzzle,
+  pub readonly markings: Markings,
+  pub readonly arrows: Arrows,
+}
 
 // All that a guided sheet adds to the trails.
 pub data Markings { spots: Spots, names: List<Name> }
@@ -17,7 +21,8 @@ pub fn make(solved: Puzzle) -> Guided? uses nothing {
     if not layout.shows_meetings(tracks, chosen) { continue }
 
     names = layout.names(tracks, chosen) else continue
-    return Guided { solved, markings: Markings { spots: chosen, names } }
+    arrows = layout.arrows(tracks, chosen, names, answer) else continue
+    return Guided { solved, markings: Markings { spots: chosen, names }, arrows }
   }
 
   none

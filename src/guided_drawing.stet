@@ -66,6 +66,14 @@ fn row_top(choice: Choice) -> F64 {
 
 fn cell_left(column: Int) -> F64 { cells_left + cell_width * F64(column) }
 
+pub fn cell_center(choice: Choice, column: Int) -> Point {
+  vec2(cell_left(column) + cell_width / 2.0, row_top(choice) + cell_height / 2.0)
+}
+
+pub fn tick_box_corner(choice: Choice) -> Point {
+  vec2(tick_box_left, row_top(choice) + cell_height / 2.0 - 2.0)
+}
+
 fn column_names(front: Letter) -> List<Html> {
   top = row_top(Choice { front, direction: :rightward })
   List.filled_by(spots.per_trail, column => {
@@ -76,11 +84,11 @@ fn column_names(front: Letter) -> List<Html> {
 
 fn empty_row(choice: Choice) -> Html {
   top = row_top(choice)
-  middle = top + cell_height / 2.0
+  (middle, box) = (top + cell_height / 2.0, tick_box_corner(choice))
   """
     {drawing.letter_disc(choice.front, vec2(2.8, middle))}<text x="7.3" y="{mm(middle + 1.3)}">in front, {choice.direction.text}</text>
     {half_guide(choice.direction, vec2(cells_left - 4.5, middle))}
-    {List.filled_by(spots.per_trail, column => empty_cell(column, top))}<rect x="{mm(tick_box_left)}" y="{mm(middle - 2.0)}" width="4" height="4" rx="0.6" fill="none" stroke="#23262d" stroke-width="0.35"/>
+    {List.filled_by(spots.per_trail, column => empty_cell(column, top))}<rect x="{mm(box.x)}" y="{mm(box.y)}" width="4" height="4" rx="0.6" fill="none" stroke="#23262d" stroke-width="0.35"/>
 
     """
 }

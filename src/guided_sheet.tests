@@ -70,19 +70,11 @@ fn check_spots(sheet: Page) {
   }
 }
 
-// Returns dots all over an area.
-fn dots_in(area: Area) -> List<Dot> {
-  List.filled_by(45, i => Dot {
-    x: area.corner.x + area.width * F64(i % 9) / 8.0,
-    y: area.corner.y + area.height * F64(i / 9) / 4.0,
-  })
-}
-
 fn check_names(sheet: Page) {
   (tracks, spots, names) =
     (club.tracks_on(sheet), beginner.spots_on(sheet), beginner.names_on(sheet))
   expect names.size == 8
-  for dot in names.flat_map(name => dots_in(name.1)) {
+  for dot in names.flat_map(name => beginner.dots_in(name.1)) {
     expect 0.0 < dot.x < 250.0 and 0.0 < dot.y < 116.0
     expect club.distance_to_trail(dot, tracks.a) > 0.65
     expect club.distance_to_trail(dot, tracks.b) > 0.65

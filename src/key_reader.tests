@@ -82,7 +82,7 @@ fn arrows_in(key: Page, picture: Picture) -> List<Arrow> {
 }
 
 // Whether this is a triangle that has its tip at `to`, and points away from `from`.
-fn is_arrowhead(mark: Mark, from: Dot, to: Dot) -> Bool {
+pub fn is_arrowhead(mark: Mark, from: Dot, to: Dot) -> Bool {
   mark.shape is :polygon(corners)
     and corners.size == 3
     and corners.count(corner => corner == to) == 1

@@ -3,12 +3,13 @@ import markup
 import ./drawing { mm }
 import ./evidence { Line }
 import ./puzzle { Puzzle }
+import ./ride { Point }
 import ./ruler { Choice, Tracks }
 
 // A passing line has a solid label and a failing one a hollow label, to tell them apart in gray.
-table Verdict | color: Str | label_fill: Str | label_ink: Str {
-  passed      | "#14784a"  | "#14784a"       | "#ffffff"
-  failed      | "#c2312d"  | "#ffffff"       | "#c2312d"
+pub table Verdict | color: Str | label_fill: Str | label_ink: Str {
+  passed          | "#14784a"  | "#14784a"       | "#ffffff"
+  failed          | "#c2312d"  | "#ffffff"       | "#c2312d"
 }
 
 const small_scale = 0.32
@@ -53,17 +54,27 @@ pub fn draw(solved: Puzzle) -> Html uses nothing {
     <text x="264.5" y="202" font-size="2.8" text-anchor="end">Lengths are to the middle of the paint. The small pictures are reduced. Their numbers are millimeters on the puzzle.</text>
     """
 
+  page(solved, "Each dot is the rear wheel on trail {answer.front.other().text}.", body)
+}
+
+// The subtitle begins with `rear_wheel`, a sentence that says where the picture shows that wheel.
+pub fn page(solved: Puzzle, rear_wheel: Str, body: Html) -> Html {
+  answer = solved.answer
   drawing.page(
     "{answer.front.text} was in front, riding {answer.direction.text}",
-    "Each dot is the rear wheel on trail {answer.front.other().text}. Ahead of it, trail {answer.front.text} is always {solved.wheelbase} mm away, which is the bicycle’s length. Behind it, the lengths disagree.",
+    "{rear_wheel} Ahead of it, trail {answer.front.text} is always {solved.wheelbase} mm away, which is the bicycle’s length. Behind it, the lengths disagree.",
     "Key to puzzle {solved.number}",
     body,
   )
 }
 
+fn measured_line(line: Line, verdict: Verdict, size: F64) -> Html {
+  arrow(line, verdict, size, line.ruler.mark((line.length - 1.2 * size) / 2.0))
+}
+
 // Draws a dot on the rear trail, and an arrow from it that's labeled with its reading. A white
 // border keeps the arrow visible where it runs along the paint.
-fn measured_line(line: Line, verdict: Verdict, size: F64) -> Html {
+pub fn arrow(line: Line, verdict: Verdict, size: F64, label_center: Point) -> Html {
   (from, end) = (line.ruler.from, line.end())
   neck = line.ruler.mark(line.length - 2.4 * size)
   barb = line.ruler.toward.perpendicular() * (0.9 * size)
@@ -75,13 +86,12 @@ fn measured_line(line: Line, verdict: Verdict, size: F64) -> Html {
     <line x1="{mm(from.x)}" y1="{mm(from.y)}" x2="{mm(end.x)}" y2="{mm(end.y)}" stroke="{verdict.color}" stroke-width="{mm(0.45 * size)}" stroke-dasharray="{dashes}"/>
     <polygon points="{head}" fill="{verdict.color}"/>
     <circle cx="{mm(from.x)}" cy="{mm(from.y)}" r="{mm(size)}" stroke="#ffffff" stroke-width="{mm(0.3 * size)}"/>
-    {label(line, verdict, size)}
+    {label(line, verdict, size, label_center)}
     """
 }
 
-fn label(line: Line, verdict: Verdict, size: F64) -> Html {
+fn label(line: Line, verdict: Verdict, size: F64, center: Point) -> Html {
   reading = line.reading else return ""
-  center = line.ruler.mark((line.length - 1.2 * size) / 2.0)
   """
     <g transform="translate({mm(center.x)} {mm(center.y)}) scale({mm(size)})"><rect x="-2.9" y="-2" width="5.8" height="4" rx="2" fill="{verdict.label_fill}" stroke="{verdict.color}" stroke-width="0.3"/><text y="1.15" font-size="3.2" font-weight="bold" text-anchor="middle" fill="{verdict.label_ink}">{reading}</text></g>
     """

@@ -1,9 +1,10 @@
 // Finds room in a guided picture for what's written there.
 import math { tau }
 import vectors { vec2 }
+import ./evidence { Line }
 import ./reading
 import ./ride { Point }
-import ./ruler { Letter, Ruler, Tracks }
+import ./ruler { Choice, Letter, Ruler, Tracks }
 import ./spots { Spots }
 import ./trail { Trail }
 
@@ -11,11 +12,20 @@ import ./trail { Trail }
 pub const guide_reach = 6.0
 const mark_radius = 1.7
 
-// A name fits in a disc of this radius that's slid a little to each side.
+// A name or a label fits in a disc of this radius that's slid a little to each side.
 const text_radius = 2.2
 const text_slide = 0.9
 
+const arrowhead_length = 2.4
+const arrowhead_radius = 0.9
+
 pub data Name { text: Text, center: Point }
+
+// A miss has no label, so its `label_center` means nothing.
+pub data Arrow { line: Line, label_center: Point }
+
+// The key's arrows from the rear trail's spots, the way that the rider went and the other way.
+pub data Arrows { right: List<Arrow>, reversed: List<Arrow> }
 
 // Everything within `radius` of a straight line.
 data Ink { from: Point, to: Point, radius: F64 }
@@ -65,7 +75,7 @@ pub fn shows_meetings(tracks: Tracks, chosen: Spots) -> Bool {
 fn rulers_ink(tracks: Tracks, chosen: Spots) -> List<Ink> {
   ruler.choices.flat_map(choice => chosen.rulers(tracks, choice).map(along => {
     length = reading.length_to(along, tracks.trail(choice.front))
-    ink_along(along, 0.0, min(length, F64(ruler.ruler_length)), 0.9)
+    ink_along(along, 0.0, min(length, F64(ruler.ruler_length)), arrowhead_radius)
   }))
 }
 
@@ -94,4 +104,77 @@ fn places_around(guide: Ruler) -> List<Point> {
     angle = tau * F64(step) / 24.0
     guide.from + guide.toward.rotate(vec2(angle.cos(), angle.sin())) * radius
   }))
+}
+
+// Returns none if some label has no room.
+pub fn arrows(tracks: Tracks, chosen: Spots, placed: [Name], answer: Choice) -> Arrows? {
+  (right, reversed) = (lines(tracks, chosen, answer), lines(tracks, chosen, answer.reversed()))
+  drawn = right + reversed
+  var taken = all_guides(tracks, chosen).map(guide_ink) + placed.map(name => text_ink(name.center))
+  Arrows {
+    right: try label_all(right, drawn, tracks, answer.front, edit taken),
+    reversed: try label_all(reversed, drawn, tracks, answer.front, edit taken),
+  }
+}
+
+fn lines(tracks: Tracks, chosen: Spots, choice: Choice) -> List<Line> {
+  chosen.rulers(tracks, choice).map(along => line_along(along, tracks.trail(choice.front)))
+}
+
+fn line_along(along: Ruler, front: Trail) -> Line {
+  if reading.of(along, front) is some(whole) {
+    return Line { ruler: along, length: reading.length_to(along, front), reading: whole }
+  }
+
+  var length = evidence.missing_length
+  while trail.distance_to_edge(along.mark(length)) < arrowhead_radius { length -= 1.0 }
+  Line { ruler: along, length, reading: none }
+}
+
+// A label keeps off every arrow but its own, and off the trail that the arrows point to.
+fn label_all(
+  wanted: [Line],
+  drawn: [Line],
+  tracks: Tracks,
+  front: Letter,
+  edit taken: List<Ink>,
+) -> List<Arrow>? {
+  var labeled = List<Arrow>()
+  for line in wanted {
+    if line.reading is none {
+      labeled.push(Arrow { line, label_center: line.end() })
+      continue
+    }
+
+    arrow_ink = drawn.map(other => {
+      start = if other == line { other.length - arrowhead_length } else { 0.0 }
+      ink_along(other.ruler, start, other.length, arrowhead_radius)
+    })
+
+    label_center = try label_places(line, tracks.trail(front.other())).first_where(place => {
+      has_room(place, taken)
+        and has_room(place, arrow_ink)
+        and is_off_paint(place, tracks.trail(front))
+    })
+
+    taken.push(text_ink(label_center))
+    labeled.push(Arrow { line, label_center })
+  }
+
+  labeled
+}
+
+// Places on the arrow come first, from its middle outward. A short arrow has no room beyond its
+// guide, so they're followed by places beside it, where there's no need to cover the rear trail.
+fn label_places(line: Line, rear: Trail) -> List<Point> {
+  middle = line.ruler.mark((line.length - arrowhead_length / 2.0) / 2.0)
+  on_arrow = List
+    .filled_by(40, step => line.ruler.mark(line.length * F64(step + 1) / 40.0))
+    .sorted_by(place => (place - middle).length())
+
+  beside = [4.0, -4.0, 5.0, -5.0].flat_map(offset => {
+    on_arrow.map(place => place + line.ruler.toward.perpendicular() * offset)
+  })
+
+  on_arrow + beside.filter(place => is_off_paint(place, rear))
 }

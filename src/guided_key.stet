@@ -1,0 +1,70 @@
+// The key to a guided sheet. It has the same picture and the same table, filled in.
+import markup
+import ./drawing { mm }
+import ./guided { Guided }
+import ./guided_drawing
+import ./key_sheet { Verdict }
+import ./layout { Arrow }
+import ./ruler { Choice }
+
+pub fn draw(made: Guided) -> Html uses nothing {
+  solved = made.solved
+  var rows = List<Html>()
+  for choice in ruler.choices {
+    verdict: Verdict = if choice == solved.answer { :passed } else { :failed }
+    rows.push(filled_row(choice, made.markings.spots.row(solved.tracks, choice), verdict))
+  }
+
+  body: Html = """
+    <g transform="translate({mm(drawing.picture_left)} {mm(drawing.picture_top)})">
+    {guided_drawing.picture(solved.tracks, made.markings)}
+    <g id="reversed">{arrows(made.arrows.reversed, :failed)}</g>
+    <g id="right">{arrows(made.arrows.right, :passed)}</g>
+    </g>
+    <g transform="translate(14.5 153)">{explanation(solved.answer)}</g>
+    <g transform="translate(164 153)"><text font-size="4.2" font-weight="bold">The readings</text>
+    {guided_drawing.empty_table()}{rows}<text y="48">The bicycle is {solved.wheelbase} mm long.</text></g>
+    """
+
+  rear = solved.answer.front.other()
+  key_sheet.page(solved, "Each spot on trail {rear.text} is the rear wheel.", body)
+}
+
+fn arrows(placed: [Arrow], verdict: Verdict) -> List<Html> {
+  placed.map(arrow => key_sheet.arrow(arrow.line, verdict, 1.0, arrow.label_center))
+}
+
+fn explanation(answer: Choice) -> Html {
+  """
+    <text font-size="4.2" font-weight="bold">Checking a table</text>
+    <text y="7">Only the ticked row has four equal lengths. Those are the green arrows,</text>
+    <text y="12">with solid labels. The red arrows, with hollow labels, go the other way from</text>
+    <text y="17">the same spots on trail {answer.front.other().text}. A dashed one is a miss.</text>
+    <text y="24">A reading is the whole millimeters from a spot to the first meeting with the</text>
+    <text y="29">other trail, at the middle of the paint. It’s a miss if the ruler leaves the</text>
+    <text y="34">picture or passes {ruler.ruler_length} mm first.</text>
+    """
+}
+
+fn filled_row(choice: Choice, readings: [Int?], verdict: Verdict) -> Html {
+  var cells = List<Html>()
+  for column, reading in readings {
+    center = guided_drawing.cell_center(choice, column)
+    text: Text = if reading is some(length) { "{length}" } else { "miss" }
+    cells.push("""
+      <text x="{mm(center.x)}" y="{mm(center.y + 1.3)}" font-weight="bold" text-anchor="middle" fill="{verdict.color}">{text}</text>
+
+      """)
+  }
+
+  if verdict is :passed { cells.push(tick(choice)) }
+  "{cells}"
+}
+
+fn tick(choice: Choice) -> Html {
+  box = guided_drawing.tick_box_corner(choice)
+  """
+    <polygon transform="translate({mm(box.x)} {mm(box.y)})" points="0.3,2.2 1,1.6 1.6,2.4 3.1,0.3 3.8,0.8 1.7,3.7" fill="{Verdict.passed.color}"/>
+
+    """
+}

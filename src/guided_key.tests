@@ -1,0 +1,97 @@
+// These tests hold a printed guided key against its sheet, as a beginner would fill that in.
+import ./beginner { Row, Spot }
+import ./club { Guess }
+import ./guided_sheet
+import ./key_reader
+import ./paper { Area, Dot, Page, distance }
+import ./puzzle { Number }
+
+// Returns the sheet and its key, if the number has spots.
+fn pages(number: Number) -> (Page, Page)? {
+  made = try guided.make(puzzle.make(number))
+  sheet = guided_sheet.draw(number, made.solved.tracks, made.markings)
+  (paper.print(sheet.xml()), paper.print(draw(made).xml()))
+}
+
+test "guided keys 7 and 2 tick only their answers" {
+  (number, front, direction, columns, length) =
+    each((7, "B", "left to right", "A1 A2 A3 A4", 29), (2, "A", "right to left", "B1 B2 B3 B4", 27))
+
+  (_, key) = pages(number) else panic("the puzzle has no spots")
+  [row] = beginner.table_on(key).filter(row => row.is_ticked) else panic("one row is ticked")
+  expect row.guess == Guess { front, direction } and row.columns.join(" ") == columns
+  expect row.lengths() == [length, length, length, length]
+
+  words = key_reader.words_on(key).map(each => each.text)
+  expect words[0] == "{front} was in front, riding {direction}"
+  expect words.has("Key to puzzle {number}") and words.has("The bicycle is {length} mm long.")
+}
+
+test "a guided key has its sheet's picture, the beginner's table and true arrows" (number: Number) {
+  set_time_limit(120s)
+  (sheet, key) = pages(number) else return
+  check_key(sheet, key)
+}
+
+test "the first guided keys have those too" {
+  (sheet, key) = pages(each(0..12)) else panic("the puzzle has no spots")
+  check_key(sheet, key)
+}
+
+fn check_key(sheet: Page, key: Page) {
+  (spots, rows) = (beginner.spots_on(sheet), beginner.fill_in(sheet))
+  expect club.pictures_on(key).size == 1 and club.tracks_on(key) == club.tracks_on(sheet)
+  expect beginner.spots_on(key) == spots and beginner.names_on(key) == beginner.names_on(sheet)
+  expect beginner.table_on(key) == rows
+
+  answer = rows.first_where(row => row.is_ticked) else panic("no row is ticked")
+  shown = rows.filter(row => row.columns == answer.columns)
+  expect key.marks.count(mark => mark.shape is :line(..)) == 16  // Eight are guides.
+  expect labels_on(key).size == shown.sum(row => row.lengths().size)
+  for row in shown {
+    for column, spot in row.spots(spots) { check_arrow(key, row, spot, row.cells[column]) }
+  }
+
+  areas = labels_on(key).map(label => label.area) + beginner.names_on(key).map(name => name.1)
+  for dot in areas.flat_map(beginner.dots_in) { expect areas.count(area => area.has(dot)) <= 1 }
+}
+
+// The area leaves out a label's round corners, which are only air.
+data Label { text: Text, color: Text, area: Area }
+
+fn labels_on(key: Page) -> List<Label> {
+  (picture, words) = (club.pictures_on(key)[0], key_reader.words_on(key))
+  key.marks.filter_map(mark => {
+    :box(box) = mark.shape else return none
+    if not picture.area.has(box.corner) or not 3.0 < box.width < 10.0 { return none }
+
+    text = words.first_where(each => box.has(each.at))?.text else panic("a label is empty")
+    corner = picture.locate(Dot { x: box.corner.x + 0.4, y: box.corner.y + 0.5 })
+    area = Area { corner, width: box.width - 0.8, height: box.height - 1.0 }
+    Label { text, color: mark.stroke, area }
+  })
+}
+
+fn check_arrow(key: Page, row: Row, spot: Spot, cell: Str) {
+  picture = club.pictures_on(key)[0]
+  color = if row.is_ticked { "#14784a" } else { "#c2312d" }
+  arrow = key.marks.first_where(mark => {
+    mark.stroke == color
+      and mark.shape is :line(start, _)
+      and distance(picture.locate(start), spot.at) < 0.002
+  }) else panic("{spot.name} has no arrow")
+
+  :line(from, to) = arrow.shape else panic("an arrow is a line")
+  (length, tip) = (distance(from, to), picture.locate(to))
+  expect distance(spot.along(row.mark, length), tip) < 0.05 and picture.area.has(to)
+  expect key.marks.any(mark => key_reader.is_arrowhead(mark, from, to))
+  expect arrow.is_dashed == (cell == "miss")
+
+  measured = spot.measure(row.mark, club.tracks_on(key).front_and_rear(row.guess).0) else return
+  expect length.is_near(measured, 0.05)
+  expect labels_on(key).any(label => {
+    label.text == cell
+      and label.color == color
+      and club.distance_to_trail(beginner.middle_of(label.area), [spot.at, tip]) < 5.01
+  })
+}
