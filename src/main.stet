@@ -2,6 +2,9 @@
 import cli
 import io
 import markup
+import ./guided { Guided }
+import ./guided_key
+import ./guided_sheet
 import ./key_sheet
 import ./puzzle { Number }
 import ./puzzle_sheet
@@ -13,8 +16,12 @@ data Options {
 }
 
 type Command =
-  | puzzle(number: Number?)  // draw a puzzle, or a random one if there's no number
-  | key(number: Number)      // draw the answer key to a puzzle
+  | puzzle(number: Number?, PageOptions)  // draw a puzzle, or a random one if there's no number
+  | key(number: Number, PageOptions)      // draw the answer key to a puzzle
+
+data PageOptions {
+  guided: Bool,  // mark eight spots to measure at, with a table for the readings
+}
 
 Options is cli.Cli { command as "COMMAND", out as "-o --out" }
 
@@ -25,26 +32,53 @@ const largest_random_number = 999_999
 claim before puzzle_sheet.draw(number, tracks) { identical(tracks, puzzle.make(number).tracks) }
 claim before key_sheet.draw(solved) { identical(solved, puzzle.make(solved.number)) }
 
+type NoSpots { number: Number, next: Number }
+
+fn with_spots(number: Number) -> Guided {
+  guided.make(puzzle.make(number)) else {
+    var next = puzzle.next_number(number)
+    while guided.make(puzzle.make(next)) is none { next = puzzle.next_number(next) }
+    fail NoSpots { number, next }
+  }
+}
+
+fn given_or_random(given: Number?) -> Number {
+  given else (1 + Random.below(largest_random_number))
+}
+
 fn draw(command: Command) -> Html {
   // Each command draws its own kind of page, for the number that was asked for.
   claim before puzzle_sheet.draw(number, _) {
-    command is :puzzle(given) and (given is none or given == number)
+    command is :puzzle(given, page) and not page.guided and (given is none or given == number)
   }
 
-  claim before key_sheet.draw(solved) { command is :key(number) and solved.number == number }
+  claim before key_sheet.draw(solved) {
+    command is :key(number, page) and not page.guided and solved.number == number
+  }
 
   match command {
-    :puzzle(given) => {
-      number: Number = given else (1 + Random.below(largest_random_number))
+    :puzzle(given, page) if page.guided => {
+      made = with_spots(given_or_random(given))
+      guided_sheet.draw(made.solved.number, made.solved.tracks, made.markings)
+    }
+    :puzzle(given, _) => {
+      number = given_or_random(given)
       puzzle_sheet.draw(number, puzzle.make(number).tracks)
     }
-    :key(number) => key_sheet.draw(puzzle.make(number))
+    :key(number, page) if page.guided => guided_key.draw(with_spots(number))
+    :key(number, _) => key_sheet.draw(puzzle.make(number))
   }
 }
 
 fn main() -> u8 {
   options = cli.read<Options>("which-way") catch e { return cli.report(e) }
-  svg = draw(options.command).xml()
+  svg = draw(options.command).xml() catch e {
+    return io.report(
+      1,
+      "which-way: no spots were found for puzzle {e.number}. The next number that has some is {e.next}.",
+    )
+  }
+
   io.save_or_print(options.out?.path(), add => add(svg)) catch e {
     return io.report(1, "which-way: {e}")
   }

@@ -47,6 +47,31 @@ test "a key has the same trails as its puzzle" with scenarios {
   })
 }
 
+test "a guided key has the same picture as its sheet, which may be a random one" with scenarios {
+  with_tool(() => {
+    sheet = run_command("puzzle --guided").stdout
+    number = number_on(sheet) else panic("the sheet has no number")
+    key = run_command("key {number} --guided").stdout
+    expect key.contains(">Key to puzzle {number}<")
+
+    drawn = sheet.lines().filter(line => line.starts_with("<polyline") or line.starts_with("<line"))
+    expect drawn.size == 10 and drawn.all(line => key.contains(line))
+  })
+}
+
+test "a number with no spots is refused, and the next one that has some is named" with scenarios {
+  command = each("puzzle", "key")
+  with_tool(() => {
+    expect run_command("{command} 335 --guided -o old.svg") == CommandResult {
+      exit_code: 1,
+      stderr: "which-way: no spots were found for puzzle 335. The next number that has some is 336.\n",
+    }
+
+    expect read_file("old.svg") == "an older page"
+    expect run_command("{command} 336 --guided").exit_code == 0
+  })
+}
+
 test "a wrong command line exits with 2 and draws nothing" with scenarios {
   arguments = each("", "ride", "key", "puzzle -1", "puzzle seven", "puzzle 9223372036854775808")
   with_tool(() => {

@@ -7,6 +7,11 @@ import ./trail
 
 pub type Number = Int where it >= 0
 
+// 0 follows the largest number.
+pub fn next_number(number: Number) -> Number {
+  if number == Int.max_value() { 0 } else { number + 1 }
+}
+
 pub type Puzzle {
   pub readonly number: Number,
   pub readonly tracks: Tracks,

@@ -31,5 +31,7 @@ test "old numbers still give the same puzzles" {
   expect puzzle.tracks.a.points[0].y.to_fixed(3) == left_end_of_a
 }
 
+expect [next_number(0), next_number(Int.max_value())] == [1, 0]
+
 // A small change to this moves too few numbers for the pinned ones to be sure of showing it.
 expect loop_chance == 0.4
