@@ -3,4 +3,4 @@ stet 55 sha384:26ddffcae810c9e652173bd82c143449b901fbec22662ef3d37be99e9c436ea6b
 // All that this program may access. If its code needs more, stet check says what to add.
 limits src/main.stet
   may edit $--out
-  only src/main may use src/puzzle.make  // So the puzzle sheet can't look its answer up.
+  only src/main, src/puzzle_set may use src/puzzle.make  // So a sheet can't look its answer up.

@@ -8,8 +8,9 @@ import ./trail
 pub type Number = Int where it >= 0
 
 // 0 follows the largest number.
-pub fn next_number(number: Number) -> Number {
-  if number == Int.max_value() { 0 } else { number + 1 }
+pub fn next_number(number: Number, steps: Number = 1) -> Number {
+  steps_left = Int.max_value() - number
+  if steps <= steps_left { number + steps } else { steps - steps_left - 1 }
 }
 
 pub type Puzzle {

@@ -142,6 +142,22 @@ pub fn Trail.first_crossing(self, from: Point, toward: Point) -> Crossing? {
   crossings.min_by(crossing => crossing.distance)
 }
 
+pub fn Trail.crosses_itself(self) -> Bool {
+  for late in 3..@points.size {
+    for early in 1..late - 1 {
+      (a, b, c, d) = (@points[early - 1], @points[early], @points[late - 1], @points[late])
+      if separates(a, b, c, d) and separates(c, d, a, b) { return true }
+    }
+  }
+
+  false
+}
+
+// Whether the line through `from` and `to` passes between the other two points.
+fn separates(from: Point, to: Point, one: Point, other: Point) -> Bool {
+  ((to - from).cross(one - from) < 0.0) != ((to - from).cross(other - from) < 0.0)
+}
+
 pub fn distance_to_segment(point: Point, from: Point, to: Point) -> F64 {
   share = (point - from).dot(to - from) / (to - from).length_squared()
   (point - from.mix(to, share.clamp(0.0, 1.0))).length()

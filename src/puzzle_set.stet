@@ -1,0 +1,56 @@
+// Chooses the puzzles for a club evening, from the easiest to the hardest.
+import ./guided { Guided }
+import ./puzzle { Number, Puzzle }
+
+pub type PerLevel = Int where 1 <= it <= 6
+
+pub table Level | text: Str {
+  guided        | "guided"
+  plain         | "plain"
+  looped        | "loop"
+}
+
+pub type Entry = guided(Guided) | plain(Puzzle) | looped(Puzzle)
+
+pub fn Entry.level(self) -> Level {
+  match self {
+    :guided(_) => :guided
+    :plain(_) => :plain
+    :looped(_) => :looped
+  }
+}
+
+pub fn Entry.solved(self) -> read Puzzle {
+  match self {
+    :guided(made) => made.solved
+    :plain(solved) | :looped(solved) => solved
+  }
+}
+
+pub fn choose(start: Number, per_level: PerLevel) -> List<Entry> uses nothing {
+  var entries = List<Entry>(), steps: Number = 0
+  while Level.all.any(level => has_room(entries, level, per_level)) {
+    solved = puzzle.make(puzzle.next_number(start, steps))
+    if entry_for(solved, entries, per_level) is some(entry) { entries.push(entry) }
+    steps += 1
+  }
+
+  entries.sorted_by(entry => Int(entry.level()))
+}
+
+// Returns none if the puzzle is skipped.
+fn entry_for(take solved: Puzzle, entries: [Entry], per_level: PerLevel) -> Entry? {
+  if solved.tracks.trail(solved.answer.front.other()).crosses_itself() {
+    if has_room(entries, :looped, per_level) { :looped(solved) } else { none }
+  } else if has_room(entries, :guided, per_level) and guided.make(solved) is some(made) {
+    :guided(made)
+  } else if has_room(entries, :plain, per_level) {
+    :plain(solved)
+  } else {
+    none
+  }
+}
+
+fn has_room(entries: [Entry], level: Level, per_level: PerLevel) -> Bool {
+  entries.count(entry => entry.level() == level) < per_level
+}
