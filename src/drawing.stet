@@ -36,17 +36,25 @@ pub fn mm(length: F64) -> Text {
   if digits == "-0.000" { "0" } else { digits.trim_end_chars("0").trim_suffix(".") }
 }
 
-pub fn page(title: Str, subtitle: Str, corner_note: Str, body: Html) -> Html {
+// `set_note` gives the page's place in a set. It's empty for a page by itself.
+pub fn page(title: Str, subtitle: Str, corner_note: Str, set_note: Str, body: Html) -> Html {
   """
     <svg xmlns="http://www.w3.org/2000/svg" width="{page_width}mm" height="{page_height}mm" viewBox="0 0 {page_width} {page_height}" font-family="Helvetica, Arial, sans-serif" font-size="3.6" fill="#23262d">
     <title>{title} ({corner_note})</title>
     {print_style}<rect width="{page_width}" height="{page_height}" fill="#ffffff"/>
     <text x="14.5" y="16" font-size="8" font-weight="bold">{title}</text>
     <text x="14.5" y="23">{subtitle}</text>
-    <text x="264.5" y="16" font-size="4.2" text-anchor="end">{corner_note}</text>
+    <text x="264.5" y="16" font-size="4.2" text-anchor="end">{corner_note}</text>{note_above_corner(set_note)}
     {body}
     </svg>
 
+    """
+}
+
+fn note_above_corner(note: Str) -> Html {
+  if note.is_empty() { return "" }
+  """
+    <text x="264.5" y="11" font-size="3.2" text-anchor="end">{note}</text>
     """
 }
 

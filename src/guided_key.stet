@@ -7,7 +7,7 @@ import ./key_sheet { Verdict }
 import ./layout { Arrow }
 import ./ruler { Choice }
 
-pub fn draw(made: Guided) -> Html uses nothing {
+pub fn draw(made: Guided, set_note: Str = "") -> Html uses nothing {
   solved = made.solved
   var rows = List<Html>()
   for choice in ruler.choices {
@@ -27,7 +27,7 @@ pub fn draw(made: Guided) -> Html uses nothing {
     """
 
   rear = solved.answer.front.other()
-  key_sheet.page(solved, "Each spot on trail {rear.text} is the rear wheel.", body)
+  key_sheet.page(solved, "Each spot on trail {rear.text} is the rear wheel.", set_note, body)
 }
 
 fn arrows(placed: [Arrow], verdict: Verdict) -> List<Html> {

@@ -8,7 +8,8 @@ import ./puzzle { Number }
 import ./puzzle_sheet
 import ./ruler { Tracks }
 
-pub fn draw(number: Number, tracks: Tracks, markings: Markings) -> Html uses nothing {
+pub fn draw(number: Number, tracks: Tracks, markings: Markings, set_note: Str = "") -> Html
+    uses nothing {
   body: Html = """
     <g transform="translate({mm(drawing.picture_left)} {mm(drawing.picture_top)})">
     {guided_drawing.picture(tracks, markings)}</g>
@@ -18,7 +19,7 @@ pub fn draw(number: Number, tracks: Tracks, markings: Markings) -> Html uses not
     {guided_drawing.empty_table()}<text y="48">The bicycle is ________ mm long.</text></g>
     """
 
-  puzzle_sheet.page(number, body)
+  puzzle_sheet.page(number, set_note, body)
 }
 
 fn instructions() -> Html {

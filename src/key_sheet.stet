@@ -19,7 +19,7 @@ const small_mark_size = 2.3
 
 const bar_scale = 0.42
 
-pub fn draw(solved: Puzzle) -> Html uses nothing {
+pub fn draw(solved: Puzzle, set_note: Str = "") -> Html uses nothing {
   // Only the answer is said to pass, and its bars all read the bicycle's length.
   claim before bar_chart(choice, lines, verdict) {
     if verdict is :passed {
@@ -54,16 +54,17 @@ pub fn draw(solved: Puzzle) -> Html uses nothing {
     <text x="264.5" y="202" font-size="2.8" text-anchor="end">Lengths are to the middle of the paint. The small pictures are reduced. Their numbers are millimeters on the puzzle.</text>
     """
 
-  page(solved, "Each dot is the rear wheel on trail {answer.front.other().text}.", body)
+  page(solved, "Each dot is the rear wheel on trail {answer.front.other().text}.", set_note, body)
 }
 
 // The subtitle begins with `rear_wheel`, a sentence that says where the picture shows that wheel.
-pub fn page(solved: Puzzle, rear_wheel: Str, body: Html) -> Html {
+pub fn page(solved: Puzzle, rear_wheel: Str, set_note: Str, body: Html) -> Html {
   answer = solved.answer
   drawing.page(
     "{answer.front.text} was in front, riding {answer.direction.text}",
     "{rear_wheel} Ahead of it, trail {answer.front.text} is always {solved.wheelbase} mm away, which is the bicycle’s length. Behind it, the lengths disagree.",
     "Key to puzzle {solved.number}",
+    set_note,
     body,
   )
 }

@@ -1,36 +1,43 @@
 // Reads the command line, and prints or saves the sheet that it asks for.
 import cli
 import io
-import markup
 import ./guided { Guided }
 import ./guided_key
 import ./guided_sheet
 import ./key_sheet
 import ./puzzle { Number }
+import ./puzzle_set { PerLevel }
 import ./puzzle_sheet
+import ./set_file
 
-// Makes bicycle track puzzles as SVG pages.
+// Makes bicycle track puzzles as SVG pages, and sets of them as HTML files.
 data Options {
   command: Command,
-  out: cli.File?,  // save the page in this file instead of printing it
+  out: cli.File?,  // save to this file instead of printing
 }
 
 type Command =
   | puzzle(number: Number?, PageOptions)  // draw a puzzle, or a random one if there's no number
   | key(number: Number, PageOptions)      // draw the answer key to a puzzle
+  | set(number: Number?, SetOptions)      // draw a graded set, or a random one if there's no number
 
 data PageOptions {
   guided: Bool,  // mark eight spots to measure at, with a table for the readings
 }
 
+data SetOptions {
+  each: PerLevel = 2,  // how many guided, plain and loop puzzles
+}
+
+SetOptions is cli.Cli { each as "--each K" }
 Options is cli.Cli { command as "COMMAND", out as "-o --out" }
 
 // Any number gives a puzzle, but one that's chosen for the user is kept short enough to type.
 const largest_random_number = 999_999
 
 // A sheet has the trails of the number that's printed on it, and so does a key.
-claim before puzzle_sheet.draw(number, tracks) { identical(tracks, puzzle.make(number).tracks) }
-claim before key_sheet.draw(solved) { identical(solved, puzzle.make(solved.number)) }
+claim before puzzle_sheet.draw(number, tracks, _) { identical(tracks, puzzle.make(number).tracks) }
+claim before key_sheet.draw(solved, _) { identical(solved, puzzle.make(solved.number)) }
 
 type NoSpots { number: Number, next: Number }
 
@@ -46,40 +53,44 @@ fn given_or_random(given: Number?) -> Number {
   given else (1 + Random.below(largest_random_number))
 }
 
-fn draw(command: Command) -> Html {
+fn draw(command: Command) -> Text {
   // Each command draws its own kind of page, for the number that was asked for.
-  claim before puzzle_sheet.draw(number, _) {
+  claim before puzzle_sheet.draw(number, _, _) {
     command is :puzzle(given, page) and not page.guided and (given is none or given == number)
   }
 
-  claim before key_sheet.draw(solved) {
+  claim before key_sheet.draw(solved, _) {
     command is :key(number, page) and not page.guided and solved.number == number
   }
 
   match command {
     :puzzle(given, page) if page.guided => {
       made = with_spots(given_or_random(given))
-      guided_sheet.draw(made.solved.number, made.solved.tracks, made.markings)
+      guided_sheet.draw(made.solved.number, made.solved.tracks, made.markings).xml()
     }
     :puzzle(given, _) => {
       number = given_or_random(given)
-      puzzle_sheet.draw(number, puzzle.make(number).tracks)
+      puzzle_sheet.draw(number, puzzle.make(number).tracks).xml()
     }
-    :key(number, page) if page.guided => guided_key.draw(with_spots(number))
-    :key(number, _) => key_sheet.draw(puzzle.make(number))
+    :key(number, page) if page.guided => guided_key.draw(with_spots(number)).xml()
+    :key(number, _) => key_sheet.draw(puzzle.make(number)).xml()
+    :set(given, set) => {
+      start = given_or_random(given)
+      set_file.sheets(start, puzzle_set.choose(start, set.each)).into_text()
+    }
   }
 }
 
 fn main() -> u8 {
   options = cli.read<Options>("which-way") catch e { return cli.report(e) }
-  svg = draw(options.command).xml() catch e {
+  contents = draw(options.command) catch e {
     return io.report(
       1,
       "which-way: no spots were found for puzzle {e.number}. The next number that has some is {e.next}.",
     )
   }
 
-  io.save_or_print(options.out?.path(), add => add(svg)) catch e {
+  io.save_or_print(options.out?.path(), add => add(contents)) catch e {
     return io.report(1, "which-way: {e}")
   }
 

@@ -80,6 +80,35 @@ test "a wrong command line exits with 2 and draws nothing" with scenarios {
   })
 }
 
+test "a random set shows the number that makes it again" with scenarios {
+  set_time_limit(120s)
+  with_tool(() => {
+    set = run_command("set").stdout
+    (_, some(note)) = set.cut_text("\"end\">Set ") else panic("the set has no note")
+    number = note.cut(',').0
+    expect note.starts_with("{number}, 1 of 6<")
+    expect run_command("set {number} --each 2 -o set.html") == CommandResult {}
+    expect read_file("set.html") == set and run_command("set").stdout != set
+  })
+}
+
+test "a bad option, or one on the wrong command, is named, and nothing is saved" with scenarios {
+  (arguments, option) = each(
+    ("set 7 --each 7", "each"),
+    ("set 7 --each 0", "each"),
+    ("set 7 --each two", "each"),
+    ("set 7 --guided", "guided"),
+    ("puzzle 7 --each 2", "each"),
+    ("key 7 --each 2", "each"),
+  )
+
+  with_tool(() => {
+    result = run_command("{arguments} -o new.html")
+    expect result.exit_code == 2 and result.stdout == "" and result.stderr.contains(option)
+    expect read_file("new.html") is none
+  })
+}
+
 test "a page that can't be saved is reported" with scenarios {
   with_tool(() => {
     expect run_command("puzzle 7 -o missing/seven.svg") == CommandResult {

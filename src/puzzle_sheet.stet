@@ -7,7 +7,7 @@ import ./ruler { Choice, Direction, Letter, Tracks }
 
 pub const diagram: Html = embed "diagram.html"
 
-pub fn draw(number: Number, tracks: Tracks) -> Html uses nothing {
+pub fn draw(number: Number, tracks: Tracks, set_note: Str = "") -> Html uses nothing {
   body: Html = """
     <g transform="translate({mm(drawing.picture_left)} {mm(drawing.picture_top)})">
     {drawing.picture(tracks)}
@@ -17,14 +17,15 @@ pub fn draw(number: Number, tracks: Tracks) -> Html uses nothing {
     <g transform="translate(202 153)">{answer_form()}</g>
     """
 
-  page(number, body)
+  page(number, set_note, body)
 }
 
-pub fn page(number: Number, body: Html) -> Html {
+pub fn page(number: Number, set_note: Str, body: Html) -> Html {
   drawing.page(
     "Which way did it ride?",
     "A bicycle rolled through wet paint and left these two trails. Which is the front wheel’s, and which way was the rider going?",
     "Puzzle {number}",
+    set_note,
     body,
   )
 }

@@ -1,0 +1,41 @@
+// Puts a set's pages in one HTML file, which a browser prints one page to a sheet.
+import markup
+import ./guided_sheet
+import ./puzzle { Number }
+import ./puzzle_set { Entry }
+import ./puzzle_sheet
+
+// Each page brings the rule that turns the paper sideways and takes away its margins.
+const style: Html = embed "set_style.html"
+
+// The file that the club gets.
+pub fn sheets(start: Number, entries: [Entry]) -> Html uses nothing {
+  pages = List.filled_by(entries.size, i => sheet(entries[i], note(start, i, entries.size)))
+  document("Which way did it ride? (Set {start})", pages)
+}
+
+fn note(start: Number, index: Int, count: Int) -> Text { "Set {start}, {index + 1} of {count}" }
+
+fn sheet(entry: Entry, set_note: Str) -> Html {
+  (number, tracks) = (entry.solved().number, entry.solved().tracks)
+  match entry {
+    :guided(made) => guided_sheet.draw(number, tracks, made.markings, set_note)
+    :plain(_) | :looped(_) => puzzle_sheet.draw(number, tracks, set_note)
+  }
+}
+
+fn document(title: Str, pages: [Html]) -> Html {
+  sections: List<Html> = pages.map(page => "<section>{page}</section>\n")
+  """
+    <!doctype html>
+    <html lang="en">
+    <head>
+    <meta charset="utf-8">
+    <title>{title}</title>
+    {style}</head>
+    <body>
+    {sections}</body>
+    </html>
+
+    """
+}
