@@ -20,6 +20,7 @@ type Command =
   | puzzle(number: Number?, PageOptions)  // draw a puzzle, or a random one if there's no number
   | key(number: Number, PageOptions)      // draw the answer key to a puzzle
   | set(number: Number?, SetOptions)      // draw a graded set, or a random one if there's no number
+  | answers(number: Number, SetOptions)   // list a set's answers, and draw its keys
 
 data PageOptions {
   guided: Bool,  // mark eight spots to measure at, with a table for the readings
@@ -78,6 +79,7 @@ fn draw(command: Command) -> Text {
       start = given_or_random(given)
       set_file.sheets(start, puzzle_set.choose(start, set.each)).into_text()
     }
+    :answers(start, set) => set_file.answers(start, puzzle_set.choose(start, set.each)).into_text()
   }
 }
 

@@ -73,7 +73,8 @@ test "a number with no spots is refused, and the next one that has some is named
 }
 
 test "a wrong command line exits with 2 and draws nothing" with scenarios {
-  arguments = each("", "ride", "key", "puzzle -1", "puzzle seven", "puzzle 9223372036854775808")
+  arguments =
+    each("", "ride", "key", "answers", "puzzle -1", "puzzle seven", "puzzle 9223372036854775808")
   with_tool(() => {
     result = run_command(arguments)
     expect result.exit_code == 2 and result.stdout == "" and result.stderr != ""
@@ -92,12 +93,22 @@ test "a random set shows the number that makes it again" with scenarios {
   })
 }
 
+test "the answers are for the set that was asked for" with scenarios {
+  with_tool(() => {
+    result = run_command("answers 7 --each 1")
+    expect result.exit_code == 0 and result.stdout.count("<section>") == 4
+    expect result.stdout.contains(">Set 7, 3 of 3<")
+  })
+}
+
 test "a bad option, or one on the wrong command, is named, and nothing is saved" with scenarios {
   (arguments, option) = each(
     ("set 7 --each 7", "each"),
     ("set 7 --each 0", "each"),
     ("set 7 --each two", "each"),
     ("set 7 --guided", "guided"),
+    ("answers 7 --each 7", "each"),
+    ("answers 7 --guided", "guided"),
     ("puzzle 7 --each 2", "each"),
     ("key 7 --each 2", "each"),
   )

@@ -1,6 +1,9 @@
 // Puts a set's pages in one HTML file, which a browser prints one page to a sheet.
 import markup
+import ./answer_list
+import ./guided_key
 import ./guided_sheet
+import ./key_sheet
 import ./puzzle { Number }
 import ./puzzle_set { Entry }
 import ./puzzle_sheet
@@ -14,6 +17,12 @@ pub fn sheets(start: Number, entries: [Entry]) -> Html uses nothing {
   document("Which way did it ride? (Set {start})", pages)
 }
 
+// The file that the leader gets.
+pub fn answers(start: Number, entries: [Entry]) -> Html uses nothing {
+  pages = List.filled_by(entries.size, i => key(entries[i], note(start, i, entries.size)))
+  document("Answers (Set {start})", [answer_list.draw(start, entries)] + pages)
+}
+
 fn note(start: Number, index: Int, count: Int) -> Text { "Set {start}, {index + 1} of {count}" }
 
 fn sheet(entry: Entry, set_note: Str) -> Html {
@@ -21,6 +30,13 @@ fn sheet(entry: Entry, set_note: Str) -> Html {
   match entry {
     :guided(made) => guided_sheet.draw(number, tracks, made.markings, set_note)
     :plain(_) | :looped(_) => puzzle_sheet.draw(number, tracks, set_note)
+  }
+}
+
+fn key(entry: Entry, set_note: Str) -> Html {
+  match entry {
+    :guided(made) => guided_key.draw(made, set_note)
+    :plain(solved) | :looped(solved) => key_sheet.draw(solved, set_note)
   }
 }
 

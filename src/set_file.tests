@@ -47,3 +47,54 @@ test "apart from its sheets, a set's source has only its number" (start: Number)
   set_time_limit(300s)
   expect around_pages(start) == around_pages(7)
 }
+
+// Returns the lines of the list as they're printed, from the top.
+fn listed(page: Str) -> List<Text> {
+  words = key_reader.words_on(paper.print(page)).filter(each => each.at.y > 30.0)
+  expect words.all(each => each.at.y < 200.0)
+
+  var lines = List<Text>()
+  for line in words.sorted_by(each => (each.at.y, each.at.x)).chunks_by(each => each.at.y) {
+    lines.push(line.map(each => each.text).join(" | "))
+  }
+
+  lines
+}
+
+test "the answers to set 7 are a list, and then each puzzle's own key with its sheet's note" {
+  pages = pages_in(answers(7, puzzle_set.choose(7, 2)))
+  expect pages.size == 7
+  expect listed(pages[0]) == [
+    "Place | Level | Puzzle | In front | Riding | Length",
+    "1 | guided | 7 | B | left to right | 29 mm",
+    "2 | guided | 8 | B | right to left | 33 mm",
+    "3 | plain | 12 | A | right to left | 34 mm",
+    "4 | plain | 13 | A | right to left | 27 mm",
+    "5 | loop | 9 | A | left to right | 34 mm",
+    "6 | loop | 10 | B | left to right | 24 mm",
+  ]
+
+  for i, number in [7, 8, 12, 13, 9, 10] {
+    own = if i < 2 {
+      guided_key.draw(with_spots(number))
+    } else {
+      key_sheet.draw(puzzle.make(number))
+    }
+
+    expect without_note(pages[i + 1], "Set 7, {i + 1} of 6") == own.xml()
+  }
+}
+
+test "the largest set's list fits its page, and its keys match its sheets" {
+  set_time_limit(120s)
+  entries = puzzle_set.choose(0, 6)
+  (handed_out, kept) = (pages_in(sheets(0, entries)), pages_in(answers(0, entries)))
+  lines = listed(kept[0])
+  expect handed_out.size == 18 and kept.size == 19 and lines.size == 19
+  for i, number in [1, 4, 5, 6, 7, 8, 12, 13, 14, 16, 17, 20, 0, 2, 3, 9, 10, 11] {
+    level = ["guided", "plain", "loop"][i / 6]
+    expect lines[i + 1].starts_with("{i + 1} | {level} | {number} | ")
+    expect words_on(handed_out[i])[2..4] == ["Puzzle {number}", "Set 0, {i + 1} of 18"]
+    expect words_on(kept[i + 1])[2..4] == ["Key to puzzle {number}", "Set 0, {i + 1} of 18"]
+  }
+}
