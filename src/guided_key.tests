@@ -38,6 +38,12 @@ test "the first guided keys have those too" {
   check_key(sheet, key)
 }
 
+test "a miss behind a rear spot is a dashed arrow" {
+  (sheet, key) = pages(each(39, 68)) else panic("the puzzle has no spots")
+  expect key.marks.any(mark => mark.is_dashed)
+  check_key(sheet, key)
+}
+
 fn check_key(sheet: Page, key: Page) {
   (spots, rows) = (beginner.spots_on(sheet), beginner.fill_in(sheet))
   expect club.pictures_on(key).size == 1 and club.tracks_on(key) == club.tracks_on(sheet)

@@ -1,6 +1,6 @@
 #!/usr/bin/env python3
-# Rule 5: the key's millimeters are a real ruler's. This prints both pages from Chromium, sideways,
-# at 100% and with its usual margins, and measures the picture in the PDF.
+# Rule 5: the key's millimeters are a real ruler's. This prints each kind of file from Chromium,
+# sideways, at 100% and with its usual margins, and measures every sheet's picture in the PDF.
 import base64
 import json
 import os
@@ -13,6 +13,16 @@ from pathlib import Path
 
 PAPERS = {"A4": (210, 297), "US Letter": (215.9, 279.4)}
 MM_PER_INCH = 25.4
+
+# Each command, its file, how many sheets it should take and how many of them have a picture.
+FILES = [
+    ("puzzle 7", "puzzle.svg", 1, 1),
+    ("key 7", "key.svg", 1, 1),
+    ("puzzle 7 --guided", "guided.svg", 1, 1),
+    ("key 7 --guided", "guided-key.svg", 1, 1),
+    ("set 7", "set.html", 6, 6),
+    ("answers 0 --each 6", "answers.html", 19, 18),
+]
 
 
 class Browser:
@@ -65,9 +75,16 @@ def first_page(pdf):
     return zlib.decompress(re.search(rb"stream\n(.*?)endstream", pdf, re.S)[1]).decode()
 
 
-def picture_width(pdf):
+def all_pages(pdf):
+    pages = []
+    for number in re.findall(rb"/Contents (\d+) 0 R", pdf):
+        packed = re.search(rb"\n%s 0 obj\n.*?stream\n(.*?)endstream" % number, pdf, re.S)[1]
+        pages.append(zlib.decompress(packed).decode())
+    return pages
+
+
+def picture_width(drawing):
     """Returns how many millimeters wide the first 250 by 116 rectangle is printed."""
-    drawing = first_page(pdf)
     scales = [1.0]
     for line in drawing[: drawing.index("250 116 re")].splitlines():
         if line == "q":
@@ -86,16 +103,17 @@ def main():
 
     browser, faults = Browser(), []
     try:
-        for command in ["puzzle", "key"]:
-            page = Path(f"{command}.svg")
-            subprocess.run([os.environ["PROGRAM"], command, "7", "-o", page], check=True)
+        for command, file, sheet_count, picture_count in FILES:
+            page = Path(file)
+            subprocess.run([os.environ["PROGRAM"], *command.split(), "-o", page], check=True)
             for name, paper in PAPERS.items():
-                pdf = browser.print(page, paper)
-                sheets, width = len(re.findall(rb"/Type /Page\b", pdf)), picture_width(pdf)
+                sheets = all_pages(browser.print(page, paper))
+                widths = [picture_width(sheet) for sheet in sheets if "250 116 re" in sheet]
 
                 # Chromium rounds the page to whole pixels, and one is about a quarter millimeter.
-                if sheets != 1 or abs(width - 250) > 0.25:
-                    faults.append(f"{command} on {name}: {sheets} sheet(s), {width:.1f} mm wide")
+                are_true = all(abs(width - 250) <= 0.25 for width in widths)
+                if (len(sheets), len(widths)) != (sheet_count, picture_count) or not are_true:
+                    faults.append(f"{command} on {name}: {len(sheets)} sheet(s), {widths} mm wide")
     finally:
         browser.close()
 

@@ -11,8 +11,19 @@ for number in 0 9223372036854775807; do
   "$PROGRAM" key "$number" -o key.svg
   grep -q ">Key to puzzle $number<" key.svg
 
+  "$PROGRAM" puzzle "$number" --guided -o guided.svg
+  "$PROGRAM" key "$number" --guided -o guided-key.svg
+
+  "$PROGRAM" set "$number" --each 6 -o set.html
+  grep -q ">Set $number, 18 of 18<" set.html
+
+  "$PROGRAM" answers "$number" --each 6 -o answers.html
+  grep -q ">Set $number, 18 of 18<" answers.html
+
   # A viewer shows nothing of an SVG file that isn't well-formed XML.
-  python3 -c 'from xml.dom.minidom import parse; parse("puzzle.svg"); parse("key.svg")'
+  for page in *.svg; do
+    python3 -c 'import sys; from xml.dom.minidom import parse; parse(sys.argv[1])' "$page"
+  done
 done
 
 "$PROGRAM" --help | grep -q usage
