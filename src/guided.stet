@@ -9,12 +9,16 @@ pub type Guided {
   pub readonly markings: Markings,
   pub readonly arrows: Arrows,
 }
+  claim @markings.spots.settle(@solved.tracks, @solved.answer, @solved.wheelbase)
+  claim @markings.spots.tell_only(@solved.tracks, @solved.answer, @solved.wheelbase)
 
 // All that a guided sheet adds to the trails.
 pub data Markings { spots: Spots, names: List<Name> }
 
 // Returns none if no spots are found.
 pub fn make(solved: Puzzle) -> Guided? uses nothing {
+  claim if result is some(made) { identical(made.solved, solved) }
+
   (tracks, answer, wheelbase) = (solved.tracks, solved.answer, solved.wheelbase)
   for chosen in spot_search.proposals(tracks, answer, wheelbase) {
     if not chosen.settle(tracks, answer, wheelbase) { continue }

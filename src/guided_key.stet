@@ -8,6 +8,16 @@ import ./layout { Arrow }
 import ./ruler { Choice }
 
 pub fn draw(made: Guided, set_note: Str = "") -> Html uses nothing {
+  // A row has the readings at the sheet's spots. Only the answer's is ticked, and only it has four
+  // equal lengths.
+  claim before filled_row(choice, readings, verdict) {
+    readings == made.markings.spots.row(made.solved.tracks, choice)
+      and readings.size == 4
+      and (verdict is :passed) == (choice == made.solved.answer)
+      and (verdict is :passed)
+        == every each in readings { each is not none and each == readings[0] }
+  }
+
   solved = made.solved
   var rows = List<Html>()
   for choice in ruler.choices {

@@ -40,6 +40,17 @@ const largest_random_number = 999_999
 claim before puzzle_sheet.draw(number, tracks, _) { identical(tracks, puzzle.make(number).tracks) }
 claim before key_sheet.draw(solved, _) { identical(solved, puzzle.make(solved.number)) }
 
+// A guided sheet and its key have that number's spots too.
+claim before guided_sheet.draw(number, tracks, markings, _) {
+  identical(tracks, puzzle.make(number).tracks)
+    and guided.make(puzzle.make(number)) is some(own)
+    and identical(markings, own.markings)
+}
+
+claim before guided_key.draw(made, _) {
+  guided.make(puzzle.make(made.solved.number)) is some(own) and identical(made, own)
+}
+
 type NoSpots { number: Number, next: Number }
 
 fn with_spots(number: Number) -> Guided {
@@ -57,11 +68,38 @@ fn given_or_random(given: Number?) -> Number {
 fn draw(command: Command) -> Text {
   // Each command draws its own kind of page, for the number that was asked for.
   claim before puzzle_sheet.draw(number, _, _) {
-    command is :puzzle(given, page) and not page.guided and (given is none or given == number)
+    command is :set(..)
+      or (command is :puzzle(given, page)
+        and not page.guided
+        and (given is none or given == number))
   }
 
   claim before key_sheet.draw(solved, _) {
-    command is :key(number, page) and not page.guided and solved.number == number
+    command is :answers(..)
+      or (command is :key(number, page) and not page.guided and solved.number == number)
+  }
+
+  claim before guided_sheet.draw(number, _, _, _) {
+    command is :set(..)
+      or (command is :puzzle(given, page) and page.guided and (given is none or given == number))
+  }
+
+  claim before guided_key.draw(made, _) {
+    command is :answers(..)
+      or (command is :key(number, page) and page.guided and made.solved.number == number)
+  }
+
+  // A set and its answers are drawn from the same puzzles.
+  claim before set_file.sheets(start, entries) {
+    command is :set(given, set)
+      and (given is none or given == start)
+      and identical(entries, puzzle_set.choose(start, set.each)[..])
+  }
+
+  claim before set_file.answers(start, entries) {
+    command is :answers(given, set)
+      and given == start
+      and identical(entries, puzzle_set.choose(start, set.each)[..])
   }
 
   match command {

@@ -27,9 +27,34 @@ pub fn Entry.solved(self) -> read Puzzle {
   }
 }
 
+// Whether this is the puzzle that its number makes, with that puzzle's own spots if it's guided.
+pub spec fn Entry.is_genuine(self) -> Bool {
+  identical(@solved(), puzzle.make(@solved().number))
+    and if self is :guided(made) {
+      guided.make(made.solved) is some(own) and identical(own, made)
+    }
+}
+
+spec fn steps_between(start: Int, number: Int) -> Int {
+  if number >= start { number - start } else { number - start + Int.max_value() + 1 }
+}
+
 pub fn choose(start: Number, per_level: PerLevel) -> List<Entry> uses nothing {
+  claim every level: Level { result.count(entry => entry.level() == level) == per_level }
+  claim every entry in result { entry.is_genuine() }
+
+  // No puzzle comes twice.
+  claim every number: Number { result.count(entry => entry.solved().number == number) <= 1 }
+
   var entries = List<Entry>(), steps: Number = 0
   while Level.all.any(level => has_room(entries, level, per_level)) {
+    invariant every level: Level { entries.count(entry => entry.level() == level) <= per_level }
+    invariant every entry in entries { entry.is_genuine() }
+    invariant every number: Number {
+      entries.count(entry => entry.solved().number == number)
+        <= if steps_between(start, number) < steps { 1 } else { 0 }
+    }
+
     solved = puzzle.make(puzzle.next_number(start, steps))
     if entry_for(solved, entries, per_level) is some(entry) { entries.push(entry) }
     steps += 1

@@ -22,6 +22,11 @@ const corner_margin = 0.3
 
 // Returns the whole millimeters to the ruler's first meeting with the trail, or none for a miss.
 pub fn of(along: Ruler, other: Trail) -> Int? {
+  claim match other.first_crossing(along.from, along.toward) {
+    some(first) if not (first.distance > 100.0) => result == first.distance.round().to_int()
+    else => result is none
+  }
+
   length = length_to(along, other)
   if length > longest { return none }
   length.round().to_int() else panic("a length on the ruler is finite")

@@ -39,6 +39,8 @@ pub fn Spots.row(self, tracks: Tracks, choice: Choice) -> List<Int?> {
 
 // Whether a beginner who measures only at these spots is sure to come to the answer.
 pub fn Spots.settle(self, tracks: Tracks, answer: Choice, wheelbase: Int) -> Bool {
+  claim if result { @tell_only(tracks, answer, wheelbase) }
+
   @a.size == per_trail
     and @b.size == per_trail
     and ruler.choices.all(choice => choice == answer or @rule_out(tracks, choice))
@@ -46,6 +48,27 @@ pub fn Spots.settle(self, tracks: Tracks, answer: Choice, wheelbase: Int) -> Boo
     and @a.all(at => is_usable(tracks, :a, at))
     and @b.all(at => is_usable(tracks, :b, at))
     and @are_spaced(tracks)
+}
+
+// Whether the answer's row reads the bicycle's length four times, and each other row fails clearly.
+pub spec fn Spots.tell_only(self, tracks: Tracks, answer: Choice, wheelbase: Int) -> Bool {
+  every choice: Choice {
+    @row(tracks, choice).size == 4
+      and if choice == answer {
+        every length in @row(tracks, choice) { length == wheelbase }
+      } else {
+        has_miss_or_spread(@row(tracks, choice))
+          and ruler.fails_clearly(@rulers(tracks, choice), tracks.trail(choice.front))
+      }
+  }
+}
+
+spec fn has_miss_or_spread(row: [Int?]) -> Bool {
+  any short in row {
+    short is none or any long in row {
+      short is some(low) and long is some(high) and high - low >= 10
+    }
+  }
 }
 
 fn Spots.rule_out(self, tracks: Tracks, choice: Choice) -> Bool {
