@@ -45,14 +45,16 @@ pub fn names_on(page: Page) -> List<(Text, Area)> {
   })
 }
 
-// A spot is a dot in the middle of a line, and has the name that's nearest. They're sorted by name.
+// A spot is a solid dot in the middle of a line, and has the name that's nearest. They're sorted by
+// name.
 pub fn spots_on(page: Page) -> List<Spot> {
   (picture, names) = (club.pictures_on(page)[0], names_on(page))
   marks = page.marks.filter_map(end_mark)
+  solid = page.marks.filter(mark => end_mark(mark) is none)
   spots = page.marks.filter_map(line => {
     :line(from, to) = line.shape else return none
     middle = Dot { x: (from.x + to.x) / 2.0, y: (from.y + to.y) / 2.0 }
-    if not page.marks.any(dot => dot.shape is :disc(at, _) and distance(at, middle) < 0.002) {
+    if not solid.any(dot => dot.shape is :disc(at, _) and distance(at, middle) < 0.002) {
       return none
     }
 

@@ -44,6 +44,11 @@ test "a miss behind a rear spot is a dashed arrow" {
   check_key(sheet, key)
 }
 
+test "a 12 mm arrow with a ring at its middle isn't taken for a guide" {
+  (sheet, key) = pages(869) else panic("the puzzle has no spots")
+  check_key(sheet, key)
+}
+
 fn check_key(sheet: Page, key: Page) {
   (spots, rows) = (beginner.spots_on(sheet), beginner.fill_in(sheet))
   expect club.pictures_on(key).size == 1 and club.tracks_on(key) == club.tracks_on(sheet)
