@@ -1,3 +1,5 @@
+import crc
+
 // Rule 9. Each of these guesses looks only at where the spots are, so it should be right about half
 // the time.
 test "few numbers are refused, and the pattern of the spots doesn't point to the answer" {
@@ -26,4 +28,19 @@ test "few numbers are refused, and the pattern of the spots doesn't point to the
 
   expect made_count >= 196
   expect wins.all(count => 75 <= count <= 125)
+}
+
+// Rules 6 and 8. If this fails, a guided sheet that's already printed may get a key with other
+// spots, and a set may get other puzzles. So don't just update the checksum.
+test "numbers keep their spots" {
+  set_time_limit(120s)
+  var checksum: u32 = 0
+  for number in 300..360 {
+    checksum = crc.crc32(checksum, match make(puzzle.make(number)) {
+      some(made) => "{made.markings.spots.a} {made.markings.spots.b}"
+      none => "refused"
+    })
+  }
+
+  expect checksum == 4107715708
 }
