@@ -26,17 +26,17 @@ None.
 10. A set repeats no puzzle, and its answers match it page for page.
 
 ## Other rules
-- A bicycle is a whole number of millimeters long on the page, from 24 to 34. The puzzle sheet says
+- A bicycle is a whole number of millimeters long on the page, from 24 to 34. The plain sheet says
   only that it's under 100.
 - Lengths and misses are measured to the middle of the paint, which is 1.3 mm wide.
 - Both trails cross the picture from its left edge to its right edge, once, so "left to right" has
   one meaning even when the ride loops.
 - In the ruler test, any place where the ruler meets the other trail counts, and not just the first.
   A length that ends outside the picture counts against no choice, but a ruler that never meets the
-  other trail still counts at the lengths that end inside. The puzzle sheet says the same.
-- The key only draws lines that are easy to read, and a ride is discarded unless those lines alone
-  rule out the three wrong choices.
-- An arrow keeps off the other trail's paint until its last 5 mm, and a dashed one stays 3 mm from
+  other trail still counts at the lengths that end inside. The plain sheet says the same.
+- The plain key only draws lines that are easy to read, and a ride is discarded unless those lines
+  alone rule out the three wrong choices.
+- Its arrows keep off the other trail's paint until their last 5 mm, and a dashed one stays 3 mm from
   that trail right across the picture. Where no four arrows keep off the paint, as in key 148, the
   key keeps arrows that touch it sooner. Their numbers are true to the middle of the paint.
 - A guided sheet has four spots on each trail. They're at least 15 mm apart, on one trail or on
@@ -46,6 +46,10 @@ None.
 - Each wrong row has a miss or two readings 10 mm apart, and its four rulers alone meet rule 3.
 - Turning a ruler up to 2 degrees moves its length by 3 mm at most, and never makes or removes a
   miss. A ruler keeps off the other trail's paint until its last 5 mm, and a miss does throughout.
+- No reading is under 8 mm, or within 0.1 mm of a half, and none ends under a dot or a guide's mark.
+- A guide has a square at its end for left to right, and a ring at the other.
+- In a guided key, a miss is a dashed arrow with no label, and a label with no room on its arrow is
+  beside it.
 - If no spots are found for a number, `--guided` writes nothing, exits with 1 and names the next
   number that has some. That may happen to 1 number in 50 at most.
 - A puzzle is a loop if its rear trail crosses itself. A set skips a loop that it has no room for,
