@@ -1,7 +1,9 @@
 # Notes
 
 ## Open questions about the spec
-None.
+- What should `set 7 --example 8` do, when puzzle 8 is one of set 7's own sheets? The ticket allows
+  any number with spots, but that key would give a sheet's answer away and repeat its puzzle (rules 9
+  and 10). Swapping the sheet for another would leave `answers 7` wrong. So it's refused for now.
 
 ## Rules that must always hold
 1. The trails come from one bicycle. Its rear wheel always points at its front wheel, a fixed
@@ -23,7 +25,10 @@ None.
    answer, and my table is the key's.
 9. The spots, guides and table look alike whatever the answer is. Neither they nor a set's source
    give it away.
-10. A set repeats no puzzle, and its answers match it page for page.
+10. A set repeats no puzzle, not even as its worked example. Its answers match its sheets page for
+    page, with or without an example.
+11. A worked example prints on a sheet of its own at true size, so my ruler reads what its table says.
+12. `--example` only adds its page. Without it, there's no trace of it in any page or file.
 
 ## Other rules
 - A bicycle is a whole number of millimeters long on the page, from 24 to 34. The plain sheet says
@@ -50,8 +55,11 @@ None.
 - A guide has a square at its end for left to right, and a ring at the other.
 - In a guided key, a miss is a dashed arrow with no label, and a label with no room on its arrow is
   beside it.
-- If no spots are found for a number, `--guided` writes nothing, exits with 1 and names the next
-  number that has some. That may happen to 1 number in 50 at most.
+- If no spots are found for a number, `--guided` or `--example` writes nothing, exits with 1 and
+  names the next number that has some. That may happen to 1 number in 50 at most.
+- If the example has spots but is one of the set's own puzzles, `set N` writes nothing, exits with 1
+  and names the next number that has spots and isn't in the set. A number that the set skips is
+  allowed. A random set is never refused for that: another is drawn.
 - A puzzle is a loop if its rear trail crosses itself. A set skips a loop that it has no room for,
   and never uses it as a guided or a plain sheet.
 - The exit code is 2 for a wrong command line, and 1 if the page can't be saved. `-o` replaces an
