@@ -90,7 +90,7 @@ fn draw(command: Command) -> Text {
   }
 
   // A set and its answers are drawn from the same puzzles.
-  claim before set_file.sheets(start, entries) {
+  claim before set_file.sheets(start, entries, _) {
     command is :set(given, set)
       and (given is none or given == start)
       and identical(entries, puzzle_set.choose(start, set.each)[..])

@@ -1,6 +1,7 @@
 // Puts a set's pages in one HTML file, which a browser prints one page to a sheet.
 import markup
 import ./answer_list
+import ./guided { Guided }
 import ./guided_key
 import ./guided_sheet
 import ./key_sheet
@@ -11,9 +12,13 @@ import ./puzzle_sheet
 // Each page brings the rule that turns the paper sideways and takes away its margins.
 const style: Html = embed "set_style.html"
 
-// The file that the club gets.
-pub fn sheets(start: Number, entries: [Entry]) -> Html uses nothing {
-  pages = List.filled_by(entries.size, i => sheet(entries[i], note(start, i, entries.size)))
+// The file that the club gets. A worked example comes first, and isn't counted in the notes.
+pub fn sheets(start: Number, entries: [Entry], example: Guided? = none) -> Html uses nothing {
+  var pages = List.filled_by(entries.size, i => sheet(entries[i], note(start, i, entries.size)))
+  if example is some(made) {
+    pages.insert(0, guided_key.draw(made, "Set {start}, worked example"))
+  }
+
   document("Which way did it ride? (Set {start})", pages)
 }
 

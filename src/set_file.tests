@@ -1,3 +1,4 @@
+import ./beginner
 import ./guided { Guided }
 import ./key_reader
 import ./paper
@@ -34,6 +35,22 @@ test "each page of set 7 is its puzzle's own sheet, with a note" {
 
     expect without_note(pages[i], "Set 7, {i + 1} of 6") == own.xml()
   }
+}
+
+test "a worked example is its puzzle's guided key, and the rest of the file is as it was" {
+  entries = puzzle_set.choose(7, 2)
+  file = sheets(7, entries, with_spots(1))
+  first = pages_in(file)[0]
+  expect without_note(first, "Set 7, worked example") == guided_key.draw(with_spots(1)).xml()
+  expect file.text().replace("<section>{first}</section>\n", "") == sheets(7, entries).text()
+}
+
+test "a ruler on the printed example reads what its table says" {
+  (number, length) = each((1, 28), (2, 27), (500, 32))
+  page = paper.print(pages_in(sheets(7, puzzle_set.choose(7, 1), with_spots(number)))[0])
+  rows = beginner.table_on(page)
+  expect beginner.fill_in(page) == rows
+  expect rows.filter(row => row.is_ticked).map(row => row.lengths()) == [List.filled(4, length)]
 }
 
 fn around_pages(start: Number) -> Text {
