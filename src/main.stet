@@ -6,7 +6,7 @@ import ./guided_key
 import ./guided_sheet
 import ./key_sheet
 import ./puzzle { Number }
-import ./puzzle_set { PerLevel }
+import ./puzzle_set { Entry, PerLevel }
 import ./puzzle_sheet
 import ./set_file
 
@@ -18,9 +18,9 @@ data Options {
 
 type Command =
   | puzzle(number: Number?, PageOptions)  // draw a puzzle, or a random one if there's no number
-  | key(number: Number, PageOptions)      // draw the answer key to a puzzle
-  | set(number: Number?, SetOptions)      // draw a graded set, or a random one if there's no number
-  | answers(number: Number, SetOptions)   // list a set's answers, and draw its keys
+  | key(number: Number, PageOptions)  // draw the answer key to a puzzle
+  | set(number: Number?, SetOptions)  // draw a graded set, or a random one if there's no number
+  | answers(number: Number, AnswerOptions)  // list a set's answers, and draw its keys
 
 data PageOptions {
   guided: Bool,  // mark eight spots to measure at, with a table for the readings
@@ -28,9 +28,15 @@ data PageOptions {
 
 data SetOptions {
   each: PerLevel = 2,  // how many guided, plain and loop puzzles
+  example: Number?,    // begin with the guided key to this puzzle, as a worked example
 }
 
-SetOptions is cli.Cli { each as "--each K" }
+data AnswerOptions {
+  each: PerLevel = 2,  // how many guided, plain and loop puzzles
+}
+
+SetOptions is cli.Cli { each as "--each K", example as "--example M" }
+AnswerOptions is cli.Cli { each as "--each K" }
 Options is cli.Cli { command as "COMMAND", out as "-o --out" }
 
 // Any number gives a puzzle, but one that's chosen for the user is kept short enough to type.
@@ -52,17 +58,38 @@ claim before guided_key.draw(made, _) {
 }
 
 type NoSpots { number: Number, next: Number }
+type ExampleInSet { number: Number, start: Number, next: Number }
 
 fn with_spots(number: Number) -> Guided {
-  guided.make(puzzle.make(number)) else {
-    var next = puzzle.next_number(number)
-    while guided.make(puzzle.make(next)) is none { next = puzzle.next_number(next) }
-    fail NoSpots { number, next }
+  guided.make(puzzle.make(number)) else fail NoSpots { number, next: next_with_spots(number) }
+}
+
+fn next_with_spots(number: Number, skipping: [Entry] = []) -> Number {
+  var next = puzzle.next_number(number)
+  while puzzle_set.includes(skipping, next) or guided.make(puzzle.make(next)) is none {
+    next = puzzle.next_number(next)
   }
+
+  next
 }
 
 fn given_or_random(given: Number?) -> Number {
   given else (1 + Random.below(largest_random_number))
+}
+
+// Returns a set's number and its puzzles. The example can't be one of them, since it would give
+// that sheet's answer away. Nor can it push one out, since `answers` isn't told of it.
+fn choose_set(given: Number?, set: SetOptions) -> (Number, List<Entry>) {
+  loop {
+    start = given_or_random(given)
+    entries = puzzle_set.choose(start, set.each)
+    if set.example is some(number) and puzzle_set.includes(entries, number) {
+      if given is none { continue }
+      fail ExampleInSet { number, start, next: next_with_spots(number, skipping: entries) }
+    }
+
+    return (start, entries)
+  }
 }
 
 fn draw(command: Command) -> Text {
@@ -114,8 +141,9 @@ fn draw(command: Command) -> Text {
     :key(number, page) if page.guided => guided_key.draw(with_spots(number)).xml()
     :key(number, _) => key_sheet.draw(puzzle.make(number)).xml()
     :set(given, set) => {
-      start = given_or_random(given)
-      set_file.sheets(start, puzzle_set.choose(start, set.each)).into_text()
+      example: Guided? = if set.example is some(number) { with_spots(number) } else { none }
+      (start, entries) = choose_set(given, set)
+      set_file.sheets(start, entries, example).into_text()
     }
     :answers(start, set) => set_file.answers(start, puzzle_set.choose(start, set.each)).into_text()
   }
@@ -124,10 +152,16 @@ fn draw(command: Command) -> Text {
 fn main() -> u8 {
   options = cli.read<Options>("which-way") catch e { return cli.report(e) }
   contents = draw(options.command) catch e {
-    return io.report(
-      1,
-      "which-way: no spots were found for puzzle {e.number}. The next number that has some is {e.next}.",
-    )
+    return match e {
+      NoSpots { number, next } => io.report(
+        1,
+        "which-way: no spots were found for puzzle {number}. The next number that has some is {next}.",
+      )
+      ExampleInSet { number, start, next } => io.report(
+        1,
+        "which-way: puzzle {number} is in set {start}, so the example would give its answer away. The next number that would do is {next}.",
+      )
+    }
   }
 
   io.save_or_print(options.out?.path(), add => add(contents)) catch e {

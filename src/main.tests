@@ -1,5 +1,7 @@
 // These tests run the real main on a simulated machine.
 import server/scenarios { CommandResult, check_all_or_nothing, read_file, run_command }
+import ./key_reader
+import ./paper
 
 fn with_tool(scene: fn()) {
   scenarios.run(main, autostart: false, files: [("old.svg", "an older page")], scene)
@@ -101,6 +103,72 @@ test "the answers are for the set that was asked for" with scenarios {
   })
 }
 
+// Returns the words that are printed on each page of a set.
+fn words_in(set: Str) -> List<List<Text>> {
+  set.split_text("<section>").list()[1..].map(section => {
+    key_reader.words_on(paper.print(section.cut_text("</section>").0)).map(each => each.text)
+  })
+}
+
+test "a set opens with the example that was asked for, which isn't counted" with scenarios {
+  set_time_limit(120s)
+  (start, options, example, answer, length, count) = each(
+    (7, "", 1, "B was in front, riding right to left", 28, 6),
+    (100, " --each 1", 2, "A was in front, riding right to left", 27, 3),
+    (20, " --each 6", 500, "B was in front, riding left to right", 32, 18),
+  )
+
+  with_tool(() => {
+    expect run_command("set {start}{options} --example {example} -o set.html") == CommandResult {}
+    pages = words_in(read_file("set.html") else panic("nothing was saved"))
+    expect pages.size == count + 1
+    expect pages[0][0] == answer and pages[0].has("The bicycle is {length} mm long.")
+    expect pages[0][2..4] == ["Key to puzzle {example}", "Set {start}, worked example"]
+    expect pages[1][3] == "Set {start}, 1 of {count}"
+    expect pages[1..] == words_in(run_command("set {start}{options}").stdout)
+  })
+}
+
+test "an example with no spots is refused, as a guided key is" with scenarios {
+  command = each("set 7", "set", "set 335")
+  with_tool(() => {
+    expect run_command("{command} --example 335 -o new.html") == run_command("key 335 --guided")
+    expect read_file("new.html") is none
+  })
+}
+
+test "an example that's one of the set's own puzzles is refused, at any level" with scenarios {
+  set_time_limit(120s)
+
+  // Set 7 is 7, 8, 12, 13, 9 and 10.
+  (example, next) = each((7, 11), (10, 11), (12, 14))
+  with_tool(() => {
+    expect run_command("set 7 --example {example} -o old.svg") == CommandResult {
+      exit_code: 1,
+      stderr: "which-way: puzzle {example} is in set 7, so the example would give its answer away. The next number that would do is {next}.\n",
+    }
+
+    expect read_file("old.svg") == "an older page"
+    expect run_command("set 7 --example {next}").exit_code == 0
+  })
+}
+
+test "the example that's offered in its place has spots" {
+  // This set is 332, 333 and 334, and 335 has no spots.
+  expect choose_set(332, SetOptions { each: 1, example: 332 }) fails ExampleInSet { next: 336, .. }
+}
+
+test "a random set that has the example in it is drawn again" {
+  for start in [7, 8, 100] { Random.below.answer_next(start - 1) }
+  pages = words_in(draw(:set(none, SetOptions { each: 1, example: 9 })))
+  expect pages.map(page => page[2..4].join(" | ")) == [
+    "Key to puzzle 9 | Set 100, worked example",
+    "Puzzle 101 | Set 100, 1 of 3",
+    "Puzzle 102 | Set 100, 2 of 3",
+    "Puzzle 100 | Set 100, 3 of 3",
+  ]
+}
+
 test "a bad option, or one on the wrong command, is named, and nothing is saved" with scenarios {
   (arguments, option) = each(
     ("set 7 --each 7", "each"),
@@ -111,6 +179,13 @@ test "a bad option, or one on the wrong command, is named, and nothing is saved"
     ("answers 7 --guided", "guided"),
     ("puzzle 7 --each 2", "each"),
     ("key 7 --each 2", "each"),
+    ("set 7 --example seven", "example"),
+    ("set 7 --example -1", "example"),
+    ("set 7 --example 9223372036854775808", "example"),
+    ("set 7 --example", "example"),
+    ("answers 7 --example 1", "example"),
+    ("puzzle 7 --example 1", "example"),
+    ("key 7 --guided --example 1", "example"),
   )
 
   with_tool(() => {

@@ -63,6 +63,10 @@ pub fn choose(start: Number, per_level: PerLevel) -> List<Entry> uses nothing {
   entries.sorted_by(entry => Int(entry.level()))
 }
 
+pub fn includes(entries: [Entry], number: Number) -> Bool {
+  entries.any(entry => entry.solved().number == number)
+}
+
 // Returns none if the puzzle is skipped.
 fn entry_for(take solved: Puzzle, entries: [Entry], per_level: PerLevel) -> Entry? {
   if solved.tracks.trail(solved.answer.front.other()).crosses_itself() {
