@@ -21,6 +21,8 @@ FILES = [
     ("puzzle 7 --guided", "guided.svg", 1, 1),
     ("key 7 --guided", "guided-key.svg", 1, 1),
     ("set 7", "set.html", 6, 6),
+    ("set 7 --example 1", "example-7.html", 7, 7),
+    ("set 20 --each 6 --example 500", "example-20.html", 19, 19),
     ("answers 0 --each 6", "answers.html", 19, 18),
 ]
 

@@ -26,4 +26,11 @@ for number in 0 9223372036854775807; do
   done
 done
 
+# The largest set, with the largest number that isn't in it and then the largest of all.
+"$PROGRAM" set 9223372036854775807 --each 6 --example 9223372036854775806 -o example.html
+grep -q ">Set 9223372036854775807, worked example<" example.html
+
+"$PROGRAM" set 0 --each 6 --example 9223372036854775807 -o example.html
+grep -q ">Key to puzzle 9223372036854775807<" example.html
+
 "$PROGRAM" --help | grep -q usage
