@@ -80,6 +80,15 @@ fn given_or_random(given: Number?) -> Number {
 // Returns a set's number and its puzzles. The example can't be one of them, since it would give
 // that sheet's answer away. Nor can it push one out, since `answers` isn't told of it.
 fn choose_set(given: Number?, set: SetOptions) -> (Number, List<Entry>) {
+  claim if succeeds { identical(result.1, puzzle_set.choose(result.0, set.each)) }
+
+  // Only a set that was asked for by number is refused, and only for having the example in it.
+  claim if fails {
+    given is some(start)
+      and set.example is some(number)
+      and any entry in puzzle_set.choose(start, set.each) { entry.solved().number == number }
+  }
+
   loop {
     start = given_or_random(given)
     entries = puzzle_set.choose(start, set.each)
@@ -113,7 +122,22 @@ fn draw(command: Command) -> Text {
 
   claim before guided_key.draw(made, _) {
     command is :answers(..)
+      or (command is :set(_, set) and set.example == made.solved.number)
       or (command is :key(number, page) and page.guided and made.solved.number == number)
+  }
+
+  // The club is never asked to solve the puzzle whose key it's given as an example.
+  claim before puzzle_sheet.draw(number, _, _) {
+    if command is :set(_, set) { set.example != number }
+  }
+
+  claim before guided_sheet.draw(number, _, _, _) {
+    if command is :set(_, set) { set.example != number }
+  }
+
+  // A set's file is given the example that was asked for, and otherwise none.
+  claim before set_file.sheets(_, _, example) {
+    command is :set(_, set) and example?.solved.number == set.example
   }
 
   // A set and its answers are drawn from the same puzzles.
