@@ -28,7 +28,6 @@
 10. A set repeats no puzzle, not even as its worked example. Its answers match its sheets page for
     page, with or without an example.
 11. A worked example prints on a sheet of its own at true size, so my ruler reads what its table says.
-12. `--example` only adds its page. Without it, there's no trace of it in any page or file.
 
 ## Other rules
 - A bicycle is a whole number of millimeters long on the page, from 24 to 34. The plain sheet says
