@@ -1,9 +1,7 @@
 # Notes
 
 ## Open questions about the spec
-- What should `set 7 --example 8` do, when puzzle 8 is one of set 7's own sheets? The ticket allows
-  any number with spots, but that key would give a sheet's answer away and repeat its puzzle (rules 9
-  and 10). Swapping the sheet for another would leave `answers 7` wrong. So it's refused for now.
+None.
 
 ## Rules that must always hold
 1. The trails come from one bicycle. Its rear wheel always points at its front wheel, a fixed
