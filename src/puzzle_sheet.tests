@@ -80,6 +80,22 @@ test "the bicycle's length is among those noted, everywhere on any sheet" (numbe
   check_length_turns_up(number)
 }
 
+fn prose_on(sheet: paper.Page) -> Text {
+  key_reader.words_on(sheet).map(each => each.text).join(" ")
+}
+
+fn printed(number: Number) -> paper.Page {
+  paper.print(draw(number, puzzle.make(number).tracks).xml())
+}
+
+const at_bends = "at the top or bottom of every bend"
+const between_bends = "halfway between one bend and the next"
+
+// From right to left, the five bends of this puzzle's trail A all read 10 or 11 mm.
+test "puzzle 2514 sends the club between the bends too" {
+  expect prose_on(printed(2514)).contains("Measure {at_bends}, and also {between_bends}.")
+}
+
 test "both trails are written from edge to edge, left to right, in even steps" (number: Number) {
   sheet = draw(number, puzzle.make(number).tracks).xml()
   expect sheet.count("points=\"0,") == 3  // B has two coats.
