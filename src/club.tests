@@ -155,3 +155,27 @@ pub fn solve(tracks: Tracks) -> List<(Guess, Int)> {
 
   solutions
 }
+
+// Returns which of a trail's points are the top or the bottom of a bend.
+pub fn bends(trail: [Dot]) -> List<Int> {
+  var found = List<Int>()
+  for at in 1..trail.size - 1 {
+    if (trail[at].y > trail[at - 1].y) != (trail[at + 1].y > trail[at].y) { found.push(at) }
+  }
+
+  found
+}
+
+// Returns the points that are halfway along the trail from each of these to the next.
+pub fn halfway_between(places: [Int]) -> List<Int> {
+  List.filled_by(max(places.size - 1, 0), i => (places[i] + places[i + 1]) / 2)
+}
+
+// Returns the shortest length that seems to fit the guess, to a club that measures only at these
+// points of the rear trail and is content to be 1 mm out.
+pub fn length_that_fits(tracks: Tracks, guess: Guess, places: [Int]) -> F64? {
+  (front, rear) = tracks.front_and_rear(guess)
+  List.filled_by(1001, tenths => F64(tenths) / 10.0).first_where(length => {
+    not places.any(at => is_astray(ahead(rear, at, guess.direction, length), front, 1.0))
+  })
+}

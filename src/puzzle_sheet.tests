@@ -96,6 +96,27 @@ test "puzzle 2514 sends the club between the bends too" {
   expect prose_on(printed(2514)).contains("Measure {at_bends}, and also {between_bends}.")
 }
 
+// Returns the guesses that are left to a club that measures only where the sheet tells it to.
+fn guesses_left(sheet: paper.Page) -> List<club.Guess> {
+  (tracks, prose) = (club.tracks_on(sheet), prose_on(sheet))
+  club.guesses.filter(guess => {
+    bends = club.bends(tracks.front_and_rear(guess).1)
+    places = if prose.contains(between_bends) { bends + club.halfway_between(bends) } else { bends }
+    club.length_that_fits(tracks, guess, places) is not none
+  })
+}
+
+// The numbers are fixed, because on a rare sheet a very long bicycle seems to fit a wrong choice,
+// and its puzzle can't be discarded.
+test "a club that measures only where the sheet says is left with just the answer" {
+  set_time_limit(120s)
+  for number in List.filled_by(200, i => i) + [2514] {
+    sheet = printed(number)
+    [(answer, _)] = club.solve(club.tracks_on(sheet)) else panic("a puzzle has one solution")
+    expect (number, guesses_left(sheet)) == (number, [answer])
+  }
+}
+
 test "both trails are written from edge to edge, left to right, in even steps" (number: Number) {
   sheet = draw(number, puzzle.make(number).tracks).xml()
   expect sheet.count("points=\"0,") == 3  // B has two coats.
