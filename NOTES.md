@@ -1,7 +1,9 @@
 # Notes
 
 ## Open questions about the spec
-None.
+- Should the plain sheet say what to do when two choices fit? Its bends and halfway places still leave
+  a wrong one on about 1 sheet in 200. In `puzzle 9772` they read 34, 34 and 34 mm for the answer,
+  and 35, 36 and 35 the other way. The sheet has just the advice that was asked for.
 
 ## Rules that must always hold
 1. The trails come from one bicycle. Its rear wheel always points at its front wheel, a fixed

@@ -33,14 +33,15 @@ pub fn page(number: Number, set_note: Str, body: Html) -> Html {
 fn instructions() -> Html {
   """
     <text font-size="4.2" font-weight="bold">The ruler test</text>
-    <text y="7">A rear wheel can’t steer. It always points straight at the front wheel,</text>
-    <text y="12">which is always the same distance ahead.</text>
-    <text y="19">Guess the rear trail and the direction. Lay a ruler the way that trail</text>
-    <text y="24">is heading, and measure from there to the other trail. Try every bend.</text>
-    <text y="29">If you guessed right, the same length turns up every time.</text>
-    <text y="36">If the ruler meets the other trail more than once, note every length.</text>
-    <text y="41">Skip a place only if your length would end outside the picture.</text>
-    <text y="46">Measure to the middle of the paint. The bicycle is under {ruler.ruler_length} mm long.</text>
+    <text y="6.5">A rear wheel can’t steer. It always points straight at the front wheel,</text>
+    <text y="11">which is always the same distance ahead.</text>
+    <text y="17.5">Guess the rear trail and the direction. Lay a ruler the way that trail</text>
+    <text y="22">is heading, and measure from there to the other trail. Measure at the top</text>
+    <text y="26.5">or bottom of every bend, and also halfway between one bend and the next.</text>
+    <text y="31">If you guessed right, the same length turns up every time.</text>
+    <text y="37.5">If the ruler meets the other trail more than once, note every length.</text>
+    <text y="42">Skip a place only if your length would end outside the picture.</text>
+    <text y="46.5">Measure to the middle of the paint. The bicycle is under {ruler.ruler_length} mm long.</text>
     """
 }
 

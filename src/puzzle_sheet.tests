@@ -2,6 +2,14 @@ import ./club
 import ./key_reader
 import ./paper
 
+fn prose_on(sheet: paper.Page) -> Text {
+  key_reader.words_on(sheet).map(each => each.text).join(" ")
+}
+
+fn printed(number: Number) -> paper.Page {
+  paper.print(draw(number, puzzle.make(number).tracks).xml())
+}
+
 // Returns a sheet's source without its number, its trails' points and the heights of their letters.
 fn fixed_part(number: Number) -> List<Text> {
   sheet = draw(number, puzzle.make(number).tracks).xml().replace("Puzzle {number}", "Puzzle")
@@ -24,7 +32,7 @@ test "sheets differ only in their trails" (number: Number) {
 }
 
 test "the sheet offers all four answers, and states the rule that they're judged by" {
-  sheet = paper.print(draw(7, puzzle.make(7).tracks).xml())
+  sheet = printed(7)
   words = key_reader.words_on(sheet)
   rows = club.badges_on(sheet).filter_map(badge => {
     rest = try words.first_where(each => {
@@ -35,7 +43,7 @@ test "the sheet offers all four answers, and states the rule that they're judged
   })
 
   expect rows == club.guesses.map(guess => "{guess.front} in front, riding {guess.direction}")
-  prose = words.map(each => each.text).join(" ")
+  prose = prose_on(sheet)
   expect prose.contains("A rear wheel can’t steer. It always points straight at the front wheel,")
   expect prose.contains("Measure to the middle of the paint.")
   expect prose.contains("The bicycle is under 100 mm long.")
@@ -44,8 +52,8 @@ test "the sheet offers all four answers, and states the rule that they're judged
 // Leaving out every ruler that never meets the other trail would let one of this puzzle's wrong
 // choices come within 5 mm. So the sheet mustn't tell the club to skip those.
 test "the sheet lets the club skip only what the ruler test does" {
-  sheet = paper.print(draw(500_211, puzzle.make(500_211).tracks).xml())
-  prose = key_reader.words_on(sheet).map(each => each.text).join(" ")
+  sheet = printed(500_211)
+  prose = prose_on(sheet)
   expect prose.contains("Skip a place only if your length would end outside the picture.")
 
   tracks = club.tracks_on(sheet)
@@ -55,13 +63,13 @@ test "the sheet lets the club skip only what the ruler test does" {
 
 // Returns how many of a ruler's meetings with the other trail the sheet tells the club to note.
 fn meetings_to_note(sheet: paper.Page) -> Int {
-  prose = key_reader.words_on(sheet).map(each => each.text).join(" ")
+  prose = prose_on(sheet)
   if prose.contains("note every length") { Int.max_value() } else { 1 }
 }
 
 // Checks that a club that guessed right notes the bicycle's length wherever it lays its ruler.
 fn check_length_turns_up(number: Number) {
-  sheet = paper.print(draw(number, puzzle.make(number).tracks).xml())
+  sheet = printed(number)
   (tracks, noted) = (club.tracks_on(sheet), meetings_to_note(sheet))
   [(guess, length)] = club.solve(tracks) else panic("a puzzle has one solution")
   (front, rear) = tracks.front_and_rear(guess)
@@ -80,20 +88,12 @@ test "the bicycle's length is among those noted, everywhere on any sheet" (numbe
   check_length_turns_up(number)
 }
 
-fn prose_on(sheet: paper.Page) -> Text {
-  key_reader.words_on(sheet).map(each => each.text).join(" ")
-}
-
-fn printed(number: Number) -> paper.Page {
-  paper.print(draw(number, puzzle.make(number).tracks).xml())
-}
-
-const at_bends = "at the top or bottom of every bend"
 const between_bends = "halfway between one bend and the next"
 
 // From right to left, the five bends of this puzzle's trail A all read 10 or 11 mm.
 test "puzzle 2514 sends the club between the bends too" {
-  expect prose_on(printed(2514)).contains("Measure {at_bends}, and also {between_bends}.")
+  advice = "Measure at the top or bottom of every bend, and also {between_bends}."
+  expect prose_on(printed(2514)).contains(advice)
 }
 
 // Returns the guesses that are left to a club that measures only where the sheet tells it to.
@@ -106,8 +106,8 @@ fn guesses_left(sheet: paper.Page) -> List<club.Guess> {
   })
 }
 
-// The numbers are fixed, because on a rare sheet a very long bicycle seems to fit a wrong choice,
-// and its puzzle can't be discarded.
+// The numbers are fixed, because on about one sheet in 200 a wrong choice fits at all those places,
+// and its puzzle can't be discarded. 413 is the first.
 test "a club that measures only where the sheet says is left with just the answer" {
   set_time_limit(120s)
   for number in List.filled_by(200, i => i) + [2514] {
