@@ -117,6 +117,24 @@ test "a club that measures only where the sheet says is left with just the answe
   }
 }
 
+const loop_note = "A trail runs back along itself here, so its loop can be followed either way round. Try both ways."
+
+// Whether the sheet has the note, which has to be there just once and outside the picture.
+fn has_loop_note(sheet: paper.Page) -> Bool {
+  notes = key_reader.words_on(sheet).filter(words => words.text == loop_note)
+  expect notes.size <= 1 and notes.all(note => not club.pictures_on(sheet)[0].area.has(note.at))
+  notes.size == 1
+}
+
+// In 1855 both trails do, and in 2767 only the front one.
+test "a sheet says so if a trail runs back along itself" {
+  expect has_loop_note(printed(each(1855, 2767)))
+}
+
+test "a sheet with an ordinary loop, or none, has no such note" {
+  expect not has_loop_note(printed(each(2, 2514)))
+}
+
 test "both trails are written from edge to edge, left to right, in even steps" (number: Number) {
   sheet = draw(number, puzzle.make(number).tracks).xml()
   expect sheet.count("points=\"0,") == 3  // B has two coats.
