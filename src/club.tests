@@ -179,3 +179,19 @@ pub fn length_that_fits(tracks: Tracks, guess: Guess, places: [Int]) -> F64? {
     not places.any(at => is_astray(ahead(rear, at, guess.direction, length), front, 1.0))
   })
 }
+
+// Whether the trail's 1.3 mm of paint anywhere touches a pass that heads 160 degrees or more away.
+pub fn meets_itself_head_on(trail: [Dot]) -> Bool {
+  bearings = List.filled_by(trail.size - 1, i => {
+    (trail[i + 1].y - trail[i].y).atan2(trail[i + 1].x - trail[i].x).to_degrees()
+  })
+
+  for i, one in bearings {
+    for j, other in bearings {
+      if not 160.0 <= (one - other).abs() <= 200.0 { continue }
+      if trail[i..i + 2].any(dot => distance_to_trail(dot, trail[j..j + 2]) <= 1.3) { return true }
+    }
+  }
+
+  false
+}

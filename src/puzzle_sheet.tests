@@ -1,6 +1,7 @@
 import ./club
 import ./key_reader
 import ./paper
+import ./trail { Trail }
 
 fn prose_on(sheet: paper.Page) -> Text {
   key_reader.words_on(sheet).map(each => each.text).join(" ")
@@ -133,6 +134,53 @@ test "a sheet says so if a trail runs back along itself" {
 
 test "a sheet with an ordinary loop, or none, has no such note" {
   expect not has_loop_note(printed(each(2, 2514)))
+}
+
+fn check_loop_note(number: Number) {
+  sheet = printed(number)
+  tracks = club.tracks_on(sheet)
+  expect has_loop_note(sheet) == [tracks.a, tracks.b].any(trail => club.meets_itself_head_on(trail))
+}
+
+test "a sheet has the note just when its printed paint calls for it" (number: Number) {
+  set_time_limit(120s)
+  check_loop_note(number)
+}
+
+// Few sheets have the note. These are all that come within 2 mm of needing it, from 0 to 2999.
+test "so do the sheets that nearly need the note, or only just do" {
+  set_time_limit(120s)
+  check_loop_note(
+    each(142, 247, 428, 733, 889, 1021, 1035, 1246, 1541, 1901, 1984, 2070, 2768, 2804)
+  )
+}
+
+// A trail that runs to the right, and comes round to stop `gap` above itself, heading this many
+// degrees from its first way.
+fn hook(gap: F64, degrees: F64) -> Trail {
+  (end, angle) = (vec2(100.0, 90.0 - gap), degrees.to_radians())
+  bend = end - vec2(angle.cos(), angle.sin()) * 40.0
+  Trail.along([
+    vec2(0.0, 90.0),
+    vec2(200.0, 90.0),
+    vec2(200.0, 20.0),
+    vec2(bend.x, 20.0),
+    bend,
+    end,
+  ])
+}
+
+test "the note needs touching paint within 20 degrees of head-on, in either trail, either way" {
+  set_time_limit(120s)
+  (gap, touches) = each((0.0, true), (1.29, true), (1.31, false))
+  (degrees, is_head_on) =
+    each((0.0, false), (90.0, false), (159.9, false), (160.1, true), (180.0, true))
+  (hooked, straight) = (hook(gap, degrees), Trail.along([vec2(0.0, 5.0), vec2(250.0, 5.0)]))
+  for trail in [hooked, hooked.mirrored()] {
+    for tracks in [Tracks { a: trail, b: straight }, Tracks { a: straight, b: trail }] {
+      expect has_loop_note(paper.print(draw(0, tracks).xml())) == (touches and is_head_on)
+    }
+  }
 }
 
 test "both trails are written from edge to edge, left to right, in even steps" (number: Number) {

@@ -53,6 +53,17 @@ test "a ruler on the printed example reads what its table says" {
   expect rows.filter(row => row.is_ticked).map(row => row.lengths()) == [List.filled(4, length)]
 }
 
+test "only a plain sheet says that a trail runs back along itself" {
+  set_time_limit(120s)
+  (entries, made) = (puzzle_set.choose(1855, 2), with_spots(2767))
+  pages = pages_in(sheets(1855, entries, made))
+    + pages_in(answers(1855, entries))
+    + [guided_sheet.draw(2767, made.solved.tracks, made.markings).xml()]
+
+  noted = pages.filter(page => page.contains("runs back along itself"))
+  expect noted.map(page => words_on(page)[2..4].join(" | ")) == ["Puzzle 1855 | Set 1855, 5 of 6"]
+}
+
 fn around_pages(start: Number) -> Text {
   file = sheets(start, puzzle_set.choose(start, 1))
   var rest: Text = file.text()
