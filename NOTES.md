@@ -14,13 +14,14 @@
    length I try, from 0 to 100 mm, the ruler somewhere ends at least that far from the trail that it
    should touch.
 4. Only the shape of the trails gives the answer away. I never see where a trail starts or stops,
-   and the look of the paint, the letters and the file's source tell me nothing.
+   and the look of the paint, the letters and the file's source tell me nothing. A sheet's words
+   depend only on what I can see on it, and never on its answer.
 5. The key's numbers are what my own ruler would read. They're equal in the true direction, and
    plainly unequal in the other.
 6. A puzzle's number always gives the same puzzle, and the key that belongs to it.
-7. I can follow each trail from one edge of the picture to the other. The other trail never hides any
-   of it. Where they overlap I see that both are there, and neither looks on top, in every picture:
-   on screen, printed and in gray.
+7. I can follow each trail from one edge of the picture to the other, and a plain sheet tells me if a
+   loop can be followed either way round. The other trail never hides any of it. Where they overlap I
+   see that both are there, and neither looks on top, in every picture: on screen, printed and in gray.
 8. Measuring only at a guided sheet's spots, I get four equal lengths in exactly one row. It's the
    answer, and my table is the key's.
 9. The spots, guides and table look alike whatever the answer is. Neither they nor a set's source
@@ -34,7 +35,7 @@
   only that it's under 100.
 - Lengths and misses are measured to the middle of the paint, which is 1.3 mm wide.
 - Both trails cross the picture from its left edge to its right edge, once, so "left to right" has
-  one meaning even when the ride loops.
+  one meaning even when the ride loops, unless a trail runs back along itself.
 - In the ruler test, any place where the ruler meets the other trail counts, and not just the first.
   A length that ends outside the picture counts against no choice, but a ruler that never meets the
   other trail still counts at the lengths that end inside. The plain sheet says the same.

@@ -11,7 +11,7 @@ pub fn draw(number: Number, tracks: Tracks, set_note: Str = "") -> Html uses not
   body: Html = """
     <g transform="translate({mm(drawing.picture_left)} {mm(drawing.picture_top)})">
     {drawing.picture(tracks)}
-    {drawing.letters(tracks)}</g>
+    {drawing.letters(tracks)}</g>{loop_note(tracks)}
     <g transform="translate(14.5 153)">{diagram}</g>
     <g transform="translate(72 153)">{instructions()}</g>
     <g transform="translate(202 153)">{answer_form()}</g>
@@ -28,6 +28,14 @@ pub fn page(number: Number, set_note: Str, body: Html) -> Html {
     set_note,
     body,
   )
+}
+
+// It's the same for either trail, so that it doesn't tell which is the rear wheel's.
+fn loop_note(tracks: Tracks) -> Html {
+  if not tracks.a.runs_back_along_itself() and not tracks.b.runs_back_along_itself() { return "" }
+  """
+    <text x="14.5" y="147.2" font-size="3.3" font-weight="bold">A trail runs back along itself here, so its loop can be followed either way round. Try both ways.</text>
+    """
 }
 
 fn instructions() -> Html {

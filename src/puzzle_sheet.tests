@@ -3,6 +3,8 @@ import ./key_reader
 import ./paper
 import ./trail { Trail }
 
+const note_words = "A trail runs back along itself here, so its loop can be followed either way round. Try both ways."
+
 fn prose_on(sheet: paper.Page) -> Text {
   key_reader.words_on(sheet).map(each => each.text).join(" ")
 }
@@ -11,16 +13,22 @@ fn printed(number: Number) -> paper.Page {
   paper.print(draw(number, puzzle.make(number).tracks).xml())
 }
 
-// Returns a sheet's source without its number, its trails' points and the heights of their letters.
+// Returns a sheet's source without its number, its trails' points, the heights of their letters and
+// any note about a loop.
 fn fixed_part(number: Number) -> List<Text> {
   sheet = draw(number, puzzle.make(number).tracks).xml().replace("Puzzle {number}", "Puzzle")
-  sheet.lines().map(line => {
+  without_loop_note(sheet).lines().map(line => {
     if line.contains("x=\"-4\"") or line.contains("x=\"254\"") {
       without_value(line, "y")
     } else {
       without_value(line, "points")
     }
   })
+}
+
+fn without_loop_note(sheet: Str) -> Text {
+  (before, some(after)) = sheet.cut_text(">{note_words}</text>") else return sheet
+  before.cut_last('<').0 + after
 }
 
 fn without_value(line: Str, attribute: Str) -> Text {
@@ -30,6 +38,16 @@ fn without_value(line: Str, attribute: Str) -> Text {
 
 test "sheets differ only in their trails" (number: Number) {
   expect fixed_part(number) == fixed_part(0)
+}
+
+test "the note is the same whichever trail runs back, and is all that's added" {
+  (both, front_only) = (printed(1855).marks, printed(2767).marks)
+  [note] = both.filter(mark => mark.shape is :words(text, _, _) and text == note_words) else {
+    panic("the sheet has one note")
+  }
+
+  expect front_only.has(note)
+  expect fixed_part(1855) == fixed_part(0) and fixed_part(2767) == fixed_part(0)
 }
 
 test "the sheet offers all four answers, and states the rule that they're judged by" {
@@ -118,11 +136,9 @@ test "a club that measures only where the sheet says is left with just the answe
   }
 }
 
-const loop_note = "A trail runs back along itself here, so its loop can be followed either way round. Try both ways."
-
 // Whether the sheet has the note, which has to be there just once and outside the picture.
 fn has_loop_note(sheet: paper.Page) -> Bool {
-  notes = key_reader.words_on(sheet).filter(words => words.text == loop_note)
+  notes = key_reader.words_on(sheet).filter(words => words.text == note_words)
   expect notes.size <= 1 and notes.all(note => not club.pictures_on(sheet)[0].area.has(note.at))
   notes.size == 1
 }

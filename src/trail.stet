@@ -15,6 +15,9 @@ const top_and_bottom_margin = 7.0
 // Neighboring points of a trail are at most this far apart.
 const spacing = 1.0
 
+// A pass runs back along another if it heads within this many degrees of the opposite way.
+const head_on_degrees = 20.0
+
 // The points run from the picture's left edge to its right edge, whichever way the rider went. They
 // are evenly spaced, since the spacing of a ride's own points would show which wheel was in front.
 pub type Trail { pub readonly points: List<Point> } where points.size >= 3
@@ -151,6 +154,27 @@ pub fn Trail.crosses_itself(self) -> Bool {
   }
 
   false
+}
+
+// Whether the paint anywhere touches another pass of the trail that heads nearly the opposite way.
+// The two passes then look like one line that forks at each end.
+pub fn Trail.runs_back_along_itself(self) -> Bool {
+  for one in 1..@points.size {
+    for other in 1..@points.size {
+      (a, b, c, d) = (@points[one - 1], @points[one], @points[other - 1], @points[other])
+      if (a - c).length() > paint_width + 2.0 * spacing { continue }
+
+      // Steps are so short that if two cross, their ends touch too. Each pair comes in both orders.
+      gap = min(distance_to_segment(a, c, d), distance_to_segment(b, c, d))
+      if gap <= paint_width and degrees_between(b - a, c - d) <= head_on_degrees { return true }
+    }
+  }
+
+  false
+}
+
+fn degrees_between(one: Point, other: Point) -> F64 {
+  one.cross(other).abs().atan2(one.dot(other)).to_degrees()
 }
 
 // Whether the line through `from` and `to` passes between the other two points.
