@@ -49,6 +49,16 @@ test "a 12 mm arrow with a ring at its middle isn't taken for a guide" {
   check_key(sheet, key)
 }
 
+test "the place where B2 reads 82 mm in key 166 is clear" {
+  (_, key) = pages(166) else panic("the puzzle has no spots")
+  row = beginner.table_on(key)[1]
+  (spot, front) = (row.spots(beginner.spots_on(key))[1], club.tracks_on(key).a)
+  expect (spot.name, row.mark, row.cells[1]) == ("B2", "ring", "82")
+
+  length = spot.measure(row.mark, front) else panic("the ruler meets trail A")
+  expect labels_on(key).all(label => label.gap_to(spot.along(row.mark, length)) >= 1.0)
+}
+
 fn check_key(sheet: Page, key: Page) {
   (spots, rows) = (beginner.spots_on(sheet), beginner.fill_in(sheet))
   expect club.pictures_on(key).size == 1 and club.tracks_on(key) == club.tracks_on(sheet)
@@ -67,8 +77,11 @@ fn check_key(sheet: Page, key: Page) {
   for dot in areas.flat_map(beginner.dots_in) { expect areas.count(area => area.has(dot)) <= 1 }
 }
 
-// The area leaves out a label's round corners, which are only air.
-data Label { text: Text, color: Text, area: Area }
+// The area leaves out a label's round corners, which are only air. With its outline, the label is
+// everything within `radius` of its spine.
+data Label { text: Text, color: Text, area: Area, spine: List<Dot>, radius: F64 }
+
+fn Label.gap_to(self, dot: Dot) -> F64 { club.distance_to_trail(dot, @spine) - @radius }
 
 fn labels_on(key: Page) -> List<Label> {
   (picture, words) = (club.pictures_on(key)[0], key_reader.words_on(key))
@@ -79,7 +92,9 @@ fn labels_on(key: Page) -> List<Label> {
     text = words.first_where(each => box.has(each.at))?.text else panic("a label is empty")
     corner = picture.locate(Dot { x: box.corner.x + 0.4, y: box.corner.y + 0.5 })
     area = Area { corner, width: box.width - 0.8, height: box.height - 1.0 }
-    Label { text, color: mark.stroke, area }
+    (middle, slide) = (beginner.middle_of(area), (box.width - box.height) / 2.0)
+    spine = [-slide, slide].map(shift => Dot { ..middle, x: middle.x + shift })
+    Label { text, color: mark.stroke, area, spine, radius: (box.height + mark.stroke_width) / 2.0 }
   })
 }
 
