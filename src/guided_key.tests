@@ -59,6 +59,25 @@ test "the place where B2 reads 82 mm in key 166 is clear" {
   expect labels_on(key).all(label => label.gap_to(spot.along(row.mark, length)) >= 1.0)
 }
 
+// Returns the labels that are within 1 mm of where any of the table's sixteen rulers meets its
+// trail.
+fn labels_near_ends(key: Page) -> List<Label> {
+  (tracks, spots) = (club.tracks_on(key), beginner.spots_on(key))
+  ends = beginner.table_on(key).flat_map(row => row.spots(spots).filter_map(spot => {
+    spot.along(row.mark, try spot.measure(row.mark, tracks.front_and_rear(row.guess).0))
+  }))
+
+  labels_on(key).filter(label => ends.any(end => label.gap_to(end) < 1.0))
+}
+
+// The numbers are fixed, because a rare label has no such room, and its spots can't be discarded.
+test "every label is 1 mm clear of every place where a reading ends" {
+  set_time_limit(120s)
+  (sheet, key) = pages(each(100..180)) else return
+  expect labels_near_ends(key).map(label => label.text) == []
+  check_key(sheet, key)
+}
+
 fn check_key(sheet: Page, key: Page) {
   (spots, rows) = (beginner.spots_on(sheet), beginner.fill_in(sheet))
   expect club.pictures_on(key).size == 1 and club.tracks_on(key) == club.tracks_on(sheet)
