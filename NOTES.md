@@ -17,7 +17,8 @@
    and the look of the paint, the letters and the file's source tell me nothing. A sheet's words
    depend only on what I can see on it, and never on its answer.
 5. The key's numbers are what my own ruler would read. They're equal in the true direction, and
-   plainly unequal in the other.
+   plainly unequal in the other. What a key says about its arrows is true, and no label hides where
+   a reading ends, except as README.md says.
 6. A puzzle's number always gives the same puzzle, and the key that belongs to it.
 7. I can follow each trail from one edge of the picture to the other, and a plain sheet tells me if a
    loop can be followed either way round. The other trail never hides any of it. Where they overlap I
@@ -54,7 +55,8 @@
 - No reading is under 8 mm, or within 0.1 mm of a half, and none ends under a dot or a guide's mark.
 - A guide has a square at its end for left to right, and a ring at the other.
 - In a guided key, a miss is a dashed arrow with no label, and a label with no room on its arrow is
-  beside it.
+  beside it. A label that makes way for a reading's end stays within 5 mm of its arrow, and nearer to
+  it than to any other.
 - If no spots are found for a number, `--guided` or `--example` writes nothing, exits with 1 and
   names the next number that has some. That may happen to 1 number in 50 at most.
 - If the example has spots but is one of the set's own puzzles, `set N` writes nothing, exits with 1

@@ -25,7 +25,8 @@ pub fn make(solved: Puzzle) -> Guided? uses nothing {
     if not layout.shows_meetings(tracks, chosen) { continue }
 
     names = layout.names(tracks, chosen) else continue
-    arrows = layout.arrows(tracks, chosen, names, answer) else continue
+    labeled = layout.arrows(tracks, chosen, names, answer) else continue
+    arrows = layout.keep_off_ends(labeled, tracks, chosen, names, answer.front)
     return Guided { solved, markings: Markings { spots: chosen, names }, arrows }
   }
 

@@ -78,6 +78,32 @@ test "every label is 1 mm clear of every place where a reading ends" {
   check_key(sheet, key)
 }
 
+// In the usual places, the label in 23458 has no room, and the others are nearer to another arrow.
+test "a crowded label still moves clear, and is nearest to its own arrow" {
+  (number, text) = each((23_458, "17"), (8321, "18"), (16_306, "8"), (26_649, "10"))
+  (sheet, key) = pages(number) else panic("the puzzle has no spots")
+  expect labels_near_ends(key) == []
+  check_key(sheet, key)
+
+  picture = club.pictures_on(key)[0]
+  arrows = key.marks.filter_map(mark => {
+    :line(from, to) = mark.shape else return none
+    if mark.stroke == "#23262d" { none } else { [picture.locate(from), picture.locate(to)] }
+  })
+
+  label = labels_on(key).first_where(each => each.text == text) else panic("there's no {text}")
+  nearest = arrows.min_by(arrow => club.distance_to_trail(beginner.middle_of(label.area), arrow))
+  expect nearest is some([from, to]) and distance(from, to).to_fixed(0) == text
+}
+
+test "a label with no such room stays where it was, and its number keeps its spots" {
+  (sheet, key) = pages(4401) else panic("the puzzle has no spots")
+  [label] = labels_near_ends(key) else panic("one label has no room")
+  middle = beginner.middle_of(label.area)
+  expect (label.text, middle.x.to_fixed(3), middle.y.to_fixed(3)) == ("10", "106.133", "70.113")
+  check_key(sheet, key)
+}
+
 fn check_key(sheet: Page, key: Page) {
   (spots, rows) = (beginner.spots_on(sheet), beginner.fill_in(sheet))
   expect club.pictures_on(key).size == 1 and club.tracks_on(key) == club.tracks_on(sheet)

@@ -19,6 +19,9 @@ const text_slide = 0.9
 const arrowhead_length = 2.4
 const arrowhead_radius = 0.9
 
+// A label stays this far from each place where a reading ends.
+const gap_to_end = 1.0
+
 pub data Name { text: Text, center: Point }
 
 // A miss has no label, so its `label_center` means nothing.
@@ -59,6 +62,11 @@ fn has_room(center: Point, taken: [Ink]) -> Bool {
 
 fn is_off_paint(center: Point, painted: Trail) -> Bool {
   text_discs(center).all(disc => painted.distance_to(disc) >= text_radius + trail.paint_width / 2.0)
+}
+
+fn is_clear_of(center: Point, ends: [Point]) -> Bool {
+  text = text_ink(center)
+  ends.all(end => trail.distance_to_segment(end, text.from, text.to) >= text.radius + gap_to_end)
 }
 
 // Whether no dot or mark hides the paint at a place that a reading is measured to.
@@ -110,11 +118,16 @@ fn places_around(guide: Ruler) -> List<Point> {
 pub fn arrows(tracks: Tracks, chosen: Spots, placed: [Name], answer: Choice) -> Arrows? {
   (right, reversed) = (lines(tracks, chosen, answer), lines(tracks, chosen, answer.reversed()))
   drawn = right + reversed
-  var taken = all_guides(tracks, chosen).map(guide_ink) + placed.map(name => text_ink(name.center))
+  var taken = sheet_ink(tracks, chosen, placed)
   Arrows {
     right: try label_all(right, drawn, tracks, answer.front, edit taken),
     reversed: try label_all(reversed, drawn, tracks, answer.front, edit taken),
   }
+}
+
+// Returns what the sheet already has in its picture, besides the paint.
+fn sheet_ink(tracks: Tracks, chosen: Spots, placed: [Name]) -> List<Ink> {
+  all_guides(tracks, chosen).map(guide_ink) + placed.map(name => text_ink(name.center))
 }
 
 fn lines(tracks: Tracks, chosen: Spots, choice: Choice) -> List<Line> {
@@ -131,7 +144,6 @@ fn line_along(along: Ruler, front: Trail) -> Line {
   Line { ruler: along, length, reading: none }
 }
 
-// A label keeps off every arrow but its own, and off the trail that the arrows point to.
 fn label_all(
   wanted: [Line],
   drawn: [Line],
@@ -146,17 +158,8 @@ fn label_all(
       continue
     }
 
-    arrow_ink = drawn.map(other => {
-      start = if other == line { other.length - arrowhead_length } else { 0.0 }
-      ink_along(other.ruler, start, other.length, arrowhead_radius)
-    })
-
-    label_center = try label_places(line, tracks.trail(front.other())).first_where(place => {
-      has_room(place, taken)
-        and has_room(place, arrow_ink)
-        and is_off_paint(place, tracks.trail(front))
-    })
-
+    places = label_places(line, tracks.trail(front.other()))
+    label_center = try first_with_room(places, line, drawn, tracks.trail(front), taken)
     taken.push(text_ink(label_center))
     labeled.push(Arrow { line, label_center })
   }
@@ -164,17 +167,84 @@ fn label_all(
   labeled
 }
 
-// Places on the arrow come first, from its middle outward. A short arrow has no room beyond its
-// guide, so they're followed by places beside it, where there's no need to cover the rear trail.
+// A label keeps off every arrow but its own, and off the trail that the arrows point to.
+fn first_with_room(
+  places: [Point],
+  line: Line,
+  drawn: [Line],
+  front: Trail,
+  taken: [Ink],
+) -> Point? {
+  arrow_ink = drawn.map(other => {
+    start = if other == line { other.length - arrowhead_length } else { 0.0 }
+    ink_along(other.ruler, start, other.length, arrowhead_radius)
+  })
+
+  places.first_where(place => {
+    has_room(place, taken) and has_room(place, arrow_ink) and is_off_paint(place, front)
+  })
+}
+
+// Places on the arrow come first. A short arrow has no room beyond its guide, so they're followed
+// by places beside it, where there's no need to cover the rear trail.
 fn label_places(line: Line, rear: Trail) -> List<Point> {
+  places_along(line, [0.0])
+    + places_along(line, [4.0, -4.0, 5.0, -5.0]).filter(place => is_off_paint(place, rear))
+}
+
+// For each offset to the side of the arrow, returns places from its middle outward.
+fn places_along(line: Line, offsets: [F64]) -> List<Point> {
   middle = line.ruler.mark((line.length - arrowhead_length / 2.0) / 2.0)
   on_arrow = List
     .filled_by(40, step => line.ruler.mark(line.length * F64(step + 1) / 40.0))
     .sorted_by(place => (place - middle).length())
 
-  beside = [4.0, -4.0, 5.0, -5.0].flat_map(offset => {
-    on_arrow.map(place => place + line.ruler.toward.perpendicular() * offset)
-  })
+  offsets.flat_map(
+    offset => on_arrow.map(place => place + line.ruler.toward.perpendicular() * offset)
+  )
+}
 
-  on_arrow + beside.filter(place => is_off_paint(place, rear))
+// Moves each label that's too near a place where a reading ends. The spots can't be discarded for
+// that, since their number would get others. So a label that has no better room stays.
+pub fn keep_off_ends(
+  labeled: Arrows,
+  tracks: Tracks,
+  chosen: Spots,
+  placed: [Name],
+  front: Letter,
+) -> Arrows {
+  ends = ruler.choices
+    .flat_map(choice => lines(tracks, chosen, choice))
+    .filter(line => line.reading is not none)
+    .map(line => line.end())
+
+  var all = labeled.right + labeled.reversed
+  drawn = all.map(arrow => arrow.line)
+  for i, line in drawn {
+    if line.reading is none or is_clear_of(all[i].label_center, ends) { continue }
+
+    other_labels = all
+      .filter(other => other.line != line and other.line.reading is not none)
+      .map(other => text_ink(other.label_center))
+
+    taken = sheet_ink(tracks, chosen, placed) + other_labels
+    places = places_to_move_to(line, drawn, tracks.trail(front.other()))
+      .filter(place => is_clear_of(place, ends))
+
+    if first_with_room(places, line, drawn, tracks.trail(front), taken) is some(place) {
+      all[i].label_center = place
+    }
+  }
+
+  reversed = all.split_off(labeled.right.size)
+  Arrows { right: all, reversed }
+}
+
+// The usual places are followed by every quarter millimeter out to 5 mm from the arrow. None is
+// nearer to another arrow, whose label it would seem to be.
+fn places_to_move_to(line: Line, drawn: [Line], rear: Trail) -> List<Point> {
+  offsets = List.filled_by(20, i => F64(i + 1) / 4.0).flat_map(offset => [offset, -offset])
+  (label_places(line, rear) + places_along(line, offsets)).filter(place => {
+    drawn.min_by(each => trail.distance_to_segment(place, each.ruler.from, each.end())) == line
+  })
 }
