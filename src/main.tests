@@ -63,15 +63,22 @@ test "a guided key has the same picture as its sheet, which may be a random one"
 
 test "a number with no spots is refused, and the next one that has some is named" with scenarios {
   command = each("puzzle", "key")
+  (number, next) = each((335, 336), (721_104, 721_105))
   with_tool(() => {
-    expect run_command("{command} 335 --guided -o old.svg") == CommandResult {
+    expect run_command("{command} {number} --guided -o old.svg") == CommandResult {
       exit_code: 1,
-      stderr: "which-way: no spots were found for puzzle 335. The next number that has some is 336.\n",
+      stderr: "which-way: no spots were found for puzzle {number}. The next number that has some is {next}.\n",
     }
 
     expect read_file("old.svg") == "an older page"
-    expect run_command("{command} 336 --guided").exit_code == 0
+    expect run_command("{command} {next} --guided").exit_code == 0
   })
+}
+
+test "a random guided sheet is drawn again while its number has no spots" {
+  for number in [721_104, 335, 7] { Random.below.answer_next(number - 1) }
+  page = PageOptions { guided: true }
+  expect draw(:puzzle(none, page)) == draw(:puzzle(7, page))
 }
 
 test "a wrong command line exits with 2 and draws nothing" with scenarios {
