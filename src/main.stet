@@ -60,6 +60,8 @@ claim before guided_key.draw(made, _) {
 type NoSpots { number: Number, next: Number }
 type ExampleInSet { number: Number, start: Number, next: Number }
 
+spec fn has_no_spots(number: Number) -> Bool { guided.make(puzzle.make(number)) is none }
+
 fn with_spots(number: Number) -> Guided {
   guided.make(puzzle.make(number)) else fail NoSpots { number, next: next_with_spots(number) }
 }
@@ -102,6 +104,16 @@ fn choose_set(given: Number?, set: SetOptions) -> (Number, List<Entry>) {
 }
 
 fn draw(command: Command) -> Text {
+  // A command is only refused over a number that the user gave.
+  claim if fails {
+    match command {
+      :puzzle(some(number), page) | :key(number, page) => page.guided and has_no_spots(number)
+      :set(given, set) =>
+        set.example is some(number) and (has_no_spots(number) or given is not none)
+      else => false
+    }
+  }
+
   // Each command draws its own kind of page, for the number that was asked for.
   claim before puzzle_sheet.draw(number, _, _) {
     command is :set(..)
