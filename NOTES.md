@@ -57,8 +57,9 @@
 - In a guided key, a miss is a dashed arrow with no label, and a label with no room on its arrow is
   beside it. A label that makes way for a reading's end stays within 5 mm of its arrow, and nearer to
   it than to any other.
-- If no spots are found for a number, `--guided` or `--example` writes nothing, exits with 1 and
-  names the next number that has some. That may happen to 1 number in 50 at most.
+- If no spots are found for a number that I give, `--guided` or `--example` writes nothing, exits
+  with 1 and names the next number that has some. That may happen to 1 number in 50 at most. A random
+  guided sheet is never refused: another number is drawn.
 - If the example has spots but is one of the set's own puzzles, `set N` writes nothing, exits with 1
   and names the next number that has spots and isn't in the set. A number that the set skips is
   allowed. A random set is never refused for that: another is drawn.

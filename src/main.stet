@@ -75,8 +75,12 @@ fn next_with_spots(number: Number, skipping: [Entry] = []) -> Number {
   next
 }
 
-fn given_or_random(given: Number?) -> Number {
-  given else (1 + Random.below(largest_random_number))
+fn random_number() -> Number { 1 + Random.below(largest_random_number) }
+
+fn random_with_spots() -> Guided {
+  loop {
+    if guided.make(puzzle.make(random_number())) is some(made) { return made }
+  }
 }
 
 // Returns a set's number and its puzzles. The example can't be one of them, since it would give
@@ -92,7 +96,7 @@ fn choose_set(given: Number?, set: SetOptions) -> (Number, List<Entry>) {
   }
 
   loop {
-    start = given_or_random(given)
+    start = given else random_number()
     entries = puzzle_set.choose(start, set.each)
     if set.example is some(number) and puzzle_set.includes(entries, number) {
       if given is none { continue }
@@ -167,11 +171,11 @@ fn draw(command: Command) -> Text {
 
   match command {
     :puzzle(given, page) if page.guided => {
-      made = with_spots(given_or_random(given))
+      made = if given is some(number) { with_spots(number) } else { random_with_spots() }
       guided_sheet.draw(made.solved.number, made.solved.tracks, made.markings).xml()
     }
     :puzzle(given, _) => {
-      number = given_or_random(given)
+      number = given else random_number()
       puzzle_sheet.draw(number, puzzle.make(number).tracks).xml()
     }
     :key(number, page) if page.guided => guided_key.draw(with_spots(number)).xml()
