@@ -104,6 +104,13 @@ test "a label with no such room stays where it was, and its number keeps its spo
   check_key(sheet, key)
 }
 
+test "key 241342 says that a ruler misses, since its red lengths agree" {
+  (_, key) = pages(241_342) else panic("the puzzle has no spots")
+  rows = beginner.table_on(key)
+  expect rows.any(row => row.cells == ["miss", "12", "11", "12"])
+  expect key_reader.words_on(key)[1].text.ends_with("bicycle’s length. Behind it, a ruler misses.")
+}
+
 fn check_key(sheet: Page, key: Page) {
   (spots, rows) = (beginner.spots_on(sheet), beginner.fill_in(sheet))
   expect club.pictures_on(key).size == 1 and club.tracks_on(key) == club.tracks_on(sheet)
