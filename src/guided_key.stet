@@ -18,6 +18,20 @@ pub fn draw(made: Guided, set_note: Str = "") -> Html uses nothing {
         == every each in readings { each is not none and each == readings[0] }
   }
 
+  // It says that the lengths behind the rear wheel disagree if two of them are 10 mm apart.
+  // Otherwise it says that a ruler misses, and one does.
+  claim before key_sheet.page(_, _, behind, _, _) {
+    spec row = made.markings.spots.row(made.solved.tracks, made.solved.answer.reversed())
+    (behind is :unequal) == (any short in row {
+      any long in row {
+        short is some(low) and long is some(high) and high - low >= 10
+      }
+    })
+      and if behind is :miss {
+        any each in row { each is none }
+      }
+  }
+
   solved = made.solved
   var rows = List<Html>()
   for choice in ruler.choices {
@@ -37,7 +51,13 @@ pub fn draw(made: Guided, set_note: Str = "") -> Html uses nothing {
     """
 
   rear = solved.answer.front.other()
-  key_sheet.page(solved, "Each spot on trail {rear.text} is the rear wheel.", set_note, body)
+  key_sheet.page(
+    solved,
+    "Each spot on trail {rear.text} is the rear wheel.",
+    :unequal,
+    set_note,
+    body,
+  )
 }
 
 fn arrows(placed: [Arrow], verdict: Verdict) -> List<Html> {

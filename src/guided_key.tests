@@ -111,6 +111,12 @@ test "key 241342 says that a ruler misses, since its red lengths agree" {
   expect key_reader.words_on(key)[1].text.ends_with("bicycle’s length. Behind it, a ruler misses.")
 }
 
+// Besides a miss, the red lengths are 4 mm apart in 251, and just 10 mm in 2386.
+test "what a key says of its red arrows is true when one of them is a miss" {
+  (sheet, key) = pages(each(251, 2386, 241_342)) else panic("the puzzle has no spots")
+  check_key(sheet, key)
+}
+
 fn check_key(sheet: Page, key: Page) {
   (spots, rows) = (beginner.spots_on(sheet), beginner.fill_in(sheet))
   expect club.pictures_on(key).size == 1 and club.tracks_on(key) == club.tracks_on(sheet)
@@ -125,8 +131,21 @@ fn check_key(sheet: Page, key: Page) {
     for column, spot in row.spots(spots) { check_arrow(key, row, spot, row.cells[column]) }
   }
 
+  check_finding(key)
   areas = labels_on(key).map(label => label.area) + beginner.names_on(key).map(name => name.1)
   for dot in areas.flat_map(beginner.dots_in) { expect areas.count(area => area.has(dot)) <= 1 }
+}
+
+// Holds what the key says of its red arrows against those arrows.
+fn check_finding(key: Page) {
+  red = labels_on(key).filter(label => label.color == "#c2312d")
+  lengths = red.filter_map(label => label.text.to_int())
+  finding = key_reader.words_on(key)[1].text.cut_text("Behind it, ").1
+  if lengths.any(short => lengths.any(long => long - short >= 10)) {
+    expect finding == "the lengths disagree."
+  } else {
+    expect finding == "a ruler misses." and key.marks.any(mark => mark.is_dashed)
+  }
 }
 
 // The area leaves out a label's round corners, which are only air. With its outline, the label is

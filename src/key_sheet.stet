@@ -12,6 +12,12 @@ pub table Verdict | color: Str | label_fill: Str | label_ink: Str {
   failed          | "#c2312d"  | "#ffffff"       | "#c2312d"
 }
 
+// What a key says of its red arrows.
+pub table Behind | text: Str {
+  unequal        | "the lengths disagree"
+  miss           | "a ruler misses"
+}
+
 const small_scale = 0.32
 
 // Marks are drawn this much larger in a small picture, so that they can still be read.
@@ -39,6 +45,11 @@ pub fn draw(solved: Puzzle, set_note: Str = "") -> Html uses nothing {
       and evidence.refutes(lines, tracks.trail(choice.front))
   }
 
+  // It says that the lengths behind the rear wheel disagree, and they do.
+  claim before page(_, _, behind, _, _) {
+    behind is :unequal and evidence.differ_by_10(solved.evidence.reversed)
+  }
+
   (answer, lines) = (solved.answer, solved.evidence)
   body: Html = """
     <g transform="translate({mm(drawing.picture_left)} {mm(drawing.picture_top)})">
@@ -54,15 +65,16 @@ pub fn draw(solved: Puzzle, set_note: Str = "") -> Html uses nothing {
     <text x="264.5" y="202" font-size="2.8" text-anchor="end">Lengths are to the middle of the paint. The small pictures are reduced. Their numbers are millimeters on the puzzle.</text>
     """
 
-  page(solved, "Each dot is the rear wheel on trail {answer.front.other().text}.", set_note, body)
+  rear_wheel = "Each dot is the rear wheel on trail {answer.front.other().text}."
+  page(solved, rear_wheel, :unequal, set_note, body)
 }
 
 // The subtitle begins with `rear_wheel`, a sentence that says where the picture shows that wheel.
-pub fn page(solved: Puzzle, rear_wheel: Str, set_note: Str, body: Html) -> Html {
+pub fn page(solved: Puzzle, rear_wheel: Str, behind: Behind, set_note: Str, body: Html) -> Html {
   answer = solved.answer
   drawing.page(
     "{answer.front.text} was in front, riding {answer.direction.text}",
-    "{rear_wheel} Ahead of it, trail {answer.front.text} is always {solved.wheelbase} mm away, which is the bicycle’s length. Behind it, the lengths disagree.",
+    "{rear_wheel} Ahead of it, trail {answer.front.text} is always {solved.wheelbase} mm away, which is the bicycle’s length. Behind it, {behind.text}.",
     "Key to puzzle {solved.number}",
     set_note,
     body,
