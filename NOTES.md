@@ -17,8 +17,8 @@
    and the look of the paint, the letters and the file's source tell me nothing. A sheet's words
    depend only on what I can see on it, and never on its answer.
 5. The key's numbers are what my own ruler would read. They're equal in the true direction, and
-   plainly unequal in the other. What a key says about its arrows is true, and no label hides where
-   a reading ends, except as README.md says.
+   in the other they're plainly unequal or a ruler misses. What a key says about its arrows is true,
+   and no label hides where a reading ends, except as README.md says.
 6. A puzzle's number always gives the same puzzle, and the key that belongs to it.
 7. I can follow each trail from one edge of the picture to the other, and a plain sheet tells me if a
    loop can be followed either way round. The other trail never hides any of it. Where they overlap I
@@ -54,6 +54,8 @@
   miss. A ruler keeps off the other trail's paint until its last 5 mm, and a miss does throughout.
 - No reading is under 8 mm, or within 0.1 mm of a half, and none ends under a dot or a guide's mark.
 - A guide has a square at its end for left to right, and a ring at the other.
+- A key says "Behind it, the lengths disagree" if two of its red arrows' numbers are at least 10 mm
+  apart, and otherwise "Behind it, a ruler misses". Only a guided key can need the second.
 - In a guided key, a miss is a dashed arrow with no label, and a label with no room on its arrow is
   beside it. A label that makes way for a reading's end stays within 5 mm of its arrow, and nearer to
   it than to any other.

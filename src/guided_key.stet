@@ -3,9 +3,10 @@ import markup
 import ./drawing { mm }
 import ./guided { Guided }
 import ./guided_drawing
-import ./key_sheet { Verdict }
+import ./key_sheet { Behind, Verdict }
 import ./layout { Arrow }
 import ./ruler { Choice }
+import ./spots
 
 pub fn draw(made: Guided, set_note: Str = "") -> Html uses nothing {
   // A row has the readings at the sheet's spots. Only the answer's is ticked, and only it has four
@@ -50,14 +51,10 @@ pub fn draw(made: Guided, set_note: Str = "") -> Html uses nothing {
     {guided_drawing.empty_table()}{rows}<text y="48">The bicycle is {solved.wheelbase} mm long.</text></g>
     """
 
-  rear = solved.answer.front.other()
-  key_sheet.page(
-    solved,
-    "Each spot on trail {rear.text} is the rear wheel.",
-    :unequal,
-    set_note,
-    body,
-  )
+  rear_wheel = "Each spot on trail {solved.answer.front.other().text} is the rear wheel."
+  red_row = made.markings.spots.row(solved.tracks, solved.answer.reversed())
+  behind: Behind = if spots.has_spread(red_row) { :unequal } else { :miss }
+  key_sheet.page(solved, rear_wheel, behind, set_note, body)
 }
 
 fn arrows(placed: [Arrow], verdict: Verdict) -> List<Html> {

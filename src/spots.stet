@@ -76,12 +76,13 @@ fn Spots.rule_out(self, tracks: Tracks, choice: Choice) -> Bool {
     and ruler.fails_clearly(@rulers(tracks, choice), tracks.trail(choice.front))
 }
 
-fn looks_wrong(row: [Int?]) -> Bool {
-  row.any(
-    short => short is none or row.any(long => {
-      short is some(low) and long is some(high) and high - low >= least_spread
-    })
-  )
+fn looks_wrong(row: [Int?]) -> Bool { row.any(length => length is none) or has_spread(row) }
+
+// Whether two of a row's lengths are plainly unequal.
+pub fn has_spread(row: [Int?]) -> Bool {
+  row.any(short => row.any(long => {
+    short is some(low) and long is some(high) and high - low >= least_spread
+  }))
 }
 
 fn Spots.are_spaced(self, tracks: Tracks) -> Bool {
