@@ -21,8 +21,9 @@
    and no label hides where a reading ends, except as README.md says.
 6. A puzzle's number always gives the same puzzle, and the key that belongs to it.
 7. I can follow each trail from one edge of the picture to the other, and a plain sheet tells me if a
-   loop can be followed either way round. The other trail never hides any of it. Where they overlap I
-   see that both are there, and neither looks on top, in every picture: on screen, printed and in gray.
+   trail runs back along itself, within README.md's limit. The other trail never hides any of it.
+   Where they overlap I see that both are there, and neither looks on top, in every picture: on
+   screen, printed and in gray.
 8. Measuring only at a guided sheet's spots, I get four equal lengths in exactly one row. It's the
    answer, and my table is the key's.
 9. The spots, guides and table look alike whatever the answer is. Neither they nor a set's source

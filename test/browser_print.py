@@ -17,6 +17,7 @@ MM_PER_INCH = 25.4
 # Each command, its file, how many sheets it should take and how many of them have a picture.
 FILES = [
     ("puzzle 7", "puzzle.svg", 1, 1),
+    ("puzzle 1855", "noted.svg", 1, 1),
     ("key 7", "key.svg", 1, 1),
     ("puzzle 7 --guided", "guided.svg", 1, 1),
     ("key 7 --guided", "guided-key.svg", 1, 1),
