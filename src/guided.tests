@@ -1,6 +1,6 @@
 import crc
 
-// Rule 9. Each of these guesses looks only at where the spots are, so it should be right about half
+// Rule 3. Each of these guesses looks only at where the spots are, so it should be right about half
 // the time.
 test "few numbers are refused, and the pattern of the spots doesn't point to the answer" {
   set_time_limit(300s)
@@ -30,7 +30,7 @@ test "few numbers are refused, and the pattern of the spots doesn't point to the
   expect wins.all(count => 75 <= count <= 125)
 }
 
-// Rules 6 and 8. If this fails, a guided sheet that's already printed may get a key with other
+// Rules 5 and 7. If this fails, a guided sheet that's already printed may get a key with other
 // spots, and a set may get other puzzles. So don't just update the checksum.
 test "numbers keep their spots" {
   set_time_limit(120s)

@@ -83,7 +83,7 @@ fn check_names(sheet: Page) {
   }
 }
 
-// Rule 8, against the answer that the club finds by measuring everywhere.
+// Rule 7, against the answer that the club finds by measuring everywhere.
 fn check_rows(sheet: Page) {
   (tracks, spots) = (club.tracks_on(sheet), beginner.spots_on(sheet))
   [(answer, length)] = club.solve(tracks) else panic("a puzzle has one solution")

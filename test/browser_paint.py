@@ -1,5 +1,5 @@
 #!/usr/bin/env python3
-# Rule 7: neither trail hides the other. This checks that Chromium mixes the paints as the tests'
+# Rule 6: neither trail hides the other. This checks that Chromium mixes the paints as the tests'
 # own printer does, in every picture of 5096, on screen and in a PDF.
 import base64
 import os

@@ -1,5 +1,5 @@
 #!/usr/bin/env python3
-# Rule 5: the key's millimeters are a real ruler's. This prints each kind of file from Chromium,
+# Rule 4: the key's millimeters are a real ruler's. This prints each kind of file from Chromium,
 # sideways, at 100% and with its usual margins, and measures every sheet's picture in the PDF.
 import base64
 import json

@@ -1,5 +1,5 @@
 #!/usr/bin/env python3
-# Rule 6: a number keeps its puzzle. Each line of old_numbers.txt is what a number gave when sheets
+# Rule 5: a number keeps its puzzle. Each line of old_numbers.txt is what a number gave when sheets
 # were first printed, so if this fails, mend the program and leave that file alone.
 #
 # It reads only the key, since src/key_sheet.tests checks that a key has its puzzle's trails. Colors
