@@ -1,24 +1,12 @@
 // Reads a guided page as a beginner would, by where things are and what shape they have.
 import ./club { Guess }
-import ./key_reader { Words }
-import ./paper { Area, Dot, Mark, Page, distance }
+import ./geometry { Area, Dot, distance, middle_of }
+import ./paper { Mark, Page, Words }
 
 // A dot, and the marks at the ends of its guide. They're measured from the picture's corner.
 pub data Spot { name: Text, at: Dot, square: Dot, ring: Dot }
 
 pub data Row { guess: Guess, mark: Text, columns: List<Text>, cells: List<Text>, is_ticked: Bool }
-
-pub fn middle_of(area: Area) -> Dot {
-  Dot { x: area.corner.x + area.width / 2.0, y: area.corner.y + area.height / 2.0 }
-}
-
-// Returns dots all over an area.
-pub fn dots_in(area: Area) -> List<Dot> {
-  List.filled_by(45, i => Dot {
-    x: area.corner.x + area.width * F64(i % 9) / 8.0,
-    y: area.corner.y + area.height * F64(i / 9) / 4.0,
-  })
-}
 
 // Returns what kind of end mark this is, if any, and where.
 fn end_mark(mark: Mark) -> (Text, Dot)? {
@@ -76,7 +64,7 @@ pub fn spots_on(page: Page) -> List<Spot> {
 
 // Returns the table's rows, from the top.
 pub fn table_on(page: Page) -> List<Row> {
-  headings = key_reader.words_on(page).filter(words => words.text.starts_with("in front, "))
+  headings = paper.words_on(page).filter(words => words.text.starts_with("in front, "))
   headings.sorted_by(heading => heading.at.y).map(heading => row_beside(page, heading))
 }
 
@@ -93,7 +81,7 @@ fn row_beside(page: Page, heading: Words) -> Row {
   }
 
   badge = club.badges_on(page).first_where(each => distance(each.center, heading.at) < 5.0)
-  words = key_reader.words_on(page)
+  words = paper.words_on(page)
   Row {
     guess: Guess {
       front: badge?.letter else panic("a row has no letter"),
@@ -129,11 +117,11 @@ pub fn Spot.along(self, mark: Str, length: F64, degrees: F64 = 0.0) -> Dot {
 // Returns how far that ruler runs before it meets the trail, or none for a miss.
 pub fn Spot.measure(self, mark: Str, trail: [Dot], degrees: F64 = 0.0) -> F64? {
   var short = 0.0, long = 100.0
-  if club.crossings(@at, @along(mark, long, degrees), trail) == 0 { return none }
+  if geometry.crossings(@at, @along(mark, long, degrees), trail) == 0 { return none }
 
   while long - short > 0.001 {
     length = (short + long) / 2.0
-    if club.crossings(@at, @along(mark, length, degrees), trail) == 0 {
+    if geometry.crossings(@at, @along(mark, length, degrees), trail) == 0 {
       short = length
     } else {
       long = length

@@ -1,6 +1,7 @@
 // Solves puzzles as the science club would, from the printed page alone. It uses none of the
-// program's geometry, and its own is slow and plain.
-import ./paper { Area, Dot, Mark, Page, distance }
+// program's geometry.
+import ./geometry { Area, Dot, distance, distance_to_trail }
+import ./paper { Mark, Page }
 
 pub data Tracks { a: List<Dot>, b: List<Dot> }
 pub data Guess { front: Text, direction: Text }
@@ -92,36 +93,6 @@ fn heading(trail: [Dot], at: Int, direction: Str) -> Dot {
   Dot { x: (next.x - last.x) / length, y: (next.y - last.y) / length }
 }
 
-// Returns the distance to the nearest point of the trail, trying every one of its segments.
-pub fn distance_to_trail(dot: Dot, trail: [Dot]) -> F64 {
-  var nearest = F64.infinity()
-  for i in 1..trail.size {
-    (dx, dy) = (trail[i].x - trail[i - 1].x, trail[i].y - trail[i - 1].y)
-    (x, y) = (dot.x - trail[i - 1].x, dot.y - trail[i - 1].y)
-    share = ((x * dx + y * dy) / (dx * dx + dy * dy)).clamp(0.0, 1.0)
-    nearest = min(nearest, (x - dx * share).powi(2) + (y - dy * share).powi(2))
-  }
-
-  nearest.sqrt()
-}
-
-// Returns how many times the straight line from one dot to the other crosses the trail.
-pub fn crossings(from: Dot, to: Dot, trail: [Dot]) -> Int {
-  var count = 0
-  for i in 1..trail.size {
-    (start, end) = (trail[i - 1], trail[i])
-    if is_left(from, to, start) != is_left(from, to, end) {
-      if is_left(start, end, from) != is_left(start, end, to) { count += 1 }
-    }
-  }
-
-  count
-}
-
-fn is_left(from: Dot, to: Dot, dot: Dot) -> Bool {
-  (to.x - from.x) * (dot.y - from.y) < (to.y - from.y) * (dot.x - from.x)
-}
-
 // Returns where a ruler that's laid along the trail at one of its points reads this length.
 pub fn ahead(trail: [Dot], at: Int, direction: Str, length: F64) -> Dot {
   step = heading(trail, at, direction)
@@ -144,8 +115,9 @@ pub fn strays(tracks: Tracks, guess: Guess, length: F64, slack: F64) -> Bool {
   false
 }
 
-// Returns each guess and whole length that explains the trails to within 0.15 mm.
-pub fn solve(tracks: Tracks) -> List<(Guess, Int)> {
+// Returns the guess and whole length that explain the trails to within 0.15 mm. There has to be
+// just one such pair.
+pub fn only_solution(tracks: Tracks) -> (Guess, Int) {
   var solutions = List<(Guess, Int)>()
   for guess in guesses {
     for length in 0..=100 {
@@ -153,7 +125,8 @@ pub fn solve(tracks: Tracks) -> List<(Guess, Int)> {
     }
   }
 
-  solutions
+  expect solutions.size == 1
+  solutions[0]
 }
 
 // Returns which of a trail's points are the top or the bottom of a bend.

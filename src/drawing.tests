@@ -1,10 +1,11 @@
 // These tests look at the finished pages as they come out of a printer.
 import ./club
+import ./geometry { Dot, distance, distance_to_trail }
 import ./guided
 import ./guided_key
 import ./guided_sheet
 import ./key_sheet
-import ./paper { Color, Dot, Page, contrast }
+import ./paper { Color, Page, contrast }
 import ./puzzle
 import ./puzzle_sheet
 
@@ -90,7 +91,7 @@ test "each trail has its own letter beside both of its ends" (number: puzzle.Num
 }
 
 fn disc_beside(end: Dot, letter: Str, badges: [club.Badge]) -> Dot {
-  near = badges.filter(badge => badge.letter == letter and paper.distance(badge.center, end) < 5.5)
+  near = badges.filter(badge => badge.letter == letter and distance(badge.center, end) < 5.5)
   expect near.size == 1
   near[0].center
 }
@@ -128,7 +129,7 @@ data Looks { ground: Color, a: Color, b: Color, both: Color }
 fn sample_looks() -> Looks {
   sheet = printed_pages(5096)[0]
   (picture, tracks) = (club.pictures_on(sheet)[0], club.tracks_on(sheet))
-  shared_dot = tracks.a.first_where(dot => club.distance_to_trail(dot, tracks.b) < 0.1)
+  shared_dot = tracks.a.first_where(dot => distance_to_trail(dot, tracks.b) < 0.1)
     else panic("the trails never meet")
 
   Looks {
@@ -141,8 +142,8 @@ fn sample_looks() -> Looks {
 
 // Returns how a dot should look, which depends only on whose 1.3 mm of paint it's in.
 fn Looks.at(self, dot: Dot, tracks: club.Tracks) -> Color {
-  is_in_a = club.distance_to_trail(dot, tracks.a) < 0.65
-  is_in_b = club.distance_to_trail(dot, tracks.b) < 0.65
+  is_in_a = distance_to_trail(dot, tracks.a) < 0.65
+  is_in_b = distance_to_trail(dot, tracks.b) < 0.65
   match (is_in_a, is_in_b) {
     (false, false) => @ground
     (true, false) => @a

@@ -1,9 +1,10 @@
 // These tests hold a printed guided key against its sheet, as a beginner would fill that in.
 import ./beginner { Row, Spot }
 import ./club { Guess }
+import ./geometry { Area, Dot, distance, distance_to_trail }
 import ./guided_sheet
 import ./key_reader
-import ./paper { Area, Dot, Page, distance }
+import ./paper { Page }
 import ./puzzle { Number }
 
 // Returns the sheet and its key, if the number has spots.
@@ -22,7 +23,7 @@ test "guided keys 7 and 2 tick only their answers" {
   expect row.guess == Guess { front, direction } and row.columns.join(" ") == columns
   expect row.lengths() == [length, length, length, length]
 
-  words = key_reader.words_on(key).map(each => each.text)
+  words = paper.texts_on(key)
   expect words[0] == "{front} was in front, riding {direction}"
   expect words.has("Key to puzzle {number}") and words.has("The bicycle is {length} mm long.")
 }
@@ -92,14 +93,14 @@ test "a crowded label still moves clear, and is nearest to its own arrow" {
   })
 
   label = labels_on(key).first_where(each => each.text == text) else panic("there's no {text}")
-  nearest = arrows.min_by(arrow => club.distance_to_trail(beginner.middle_of(label.area), arrow))
+  nearest = arrows.min_by(arrow => distance_to_trail(geometry.middle_of(label.area), arrow))
   expect nearest is some([from, to]) and distance(from, to).to_fixed(0) == text
 }
 
 test "a label with no such room stays where it was, and its number keeps its spots" {
   (sheet, key) = pages(4401) else panic("the puzzle has no spots")
   [label] = labels_near_ends(key) else panic("one label has no room")
-  middle = beginner.middle_of(label.area)
+  middle = geometry.middle_of(label.area)
   expect (label.text, middle.x.to_fixed(3), middle.y.to_fixed(3)) == ("10", "106.133", "70.113")
   check_key(sheet, key)
 }
@@ -108,7 +109,7 @@ test "key 241342 says that a ruler misses, since its red lengths agree" {
   (_, key) = pages(241_342) else panic("the puzzle has no spots")
   rows = beginner.table_on(key)
   expect rows.any(row => row.cells == ["miss", "12", "11", "12"])
-  expect key_reader.words_on(key)[1].text.ends_with("bicycle’s length. Behind it, a ruler misses.")
+  expect paper.texts_on(key)[1].ends_with("bicycle’s length. Behind it, a ruler misses.")
 }
 
 // Besides a miss, the red lengths are 4 mm apart in 251, and just 10 mm in 2386.
@@ -133,14 +134,14 @@ fn check_key(sheet: Page, key: Page) {
 
   check_finding(key)
   areas = labels_on(key).map(label => label.area) + beginner.names_on(key).map(name => name.1)
-  for dot in areas.flat_map(beginner.dots_in) { expect areas.count(area => area.has(dot)) <= 1 }
+  for dot in areas.flat_map(geometry.dots_in) { expect areas.count(area => area.has(dot)) <= 1 }
 }
 
 // Holds what the key says of its red arrows against those arrows.
 fn check_finding(key: Page) {
   red = labels_on(key).filter(label => label.color == "#c2312d")
   lengths = red.filter_map(label => label.text.to_int())
-  finding = key_reader.words_on(key)[1].text.cut_text("Behind it, ").1
+  finding = paper.texts_on(key)[1].cut_text("Behind it, ").1
   if lengths.any(short => lengths.any(long => long - short >= 10)) {
     expect finding == "the lengths disagree."
   } else {
@@ -152,10 +153,10 @@ fn check_finding(key: Page) {
 // everything within `radius` of its spine.
 data Label { text: Text, color: Text, area: Area, spine: List<Dot>, radius: F64 }
 
-fn Label.gap_to(self, dot: Dot) -> F64 { club.distance_to_trail(dot, @spine) - @radius }
+fn Label.gap_to(self, dot: Dot) -> F64 { distance_to_trail(dot, @spine) - @radius }
 
 fn labels_on(key: Page) -> List<Label> {
-  (picture, words) = (club.pictures_on(key)[0], key_reader.words_on(key))
+  (picture, words) = (club.pictures_on(key)[0], paper.words_on(key))
   key.marks.filter_map(mark => {
     :box(box) = mark.shape else return none
     if not picture.area.has(box.corner) or not 3.0 < box.width < 10.0 { return none }
@@ -163,7 +164,7 @@ fn labels_on(key: Page) -> List<Label> {
     text = words.first_where(each => box.has(each.at))?.text else panic("a label is empty")
     corner = picture.locate(Dot { x: box.corner.x + 0.4, y: box.corner.y + 0.5 })
     area = Area { corner, width: box.width - 0.8, height: box.height - 1.0 }
-    (middle, slide) = (beginner.middle_of(area), (box.width - box.height) / 2.0)
+    (middle, slide) = (geometry.middle_of(area), (box.width - box.height) / 2.0)
     spine = [-slide, slide].map(shift => Dot { ..middle, x: middle.x + shift })
     Label { text, color: mark.stroke, area, spine, radius: (box.height + mark.stroke_width) / 2.0 }
   })
@@ -189,6 +190,6 @@ fn check_arrow(key: Page, row: Row, spot: Spot, cell: Str) {
   expect labels_on(key).any(label => {
     label.text == cell
       and label.color == color
-      and club.distance_to_trail(beginner.middle_of(label.area), [spot.at, tip]) < 5.01
+      and distance_to_trail(geometry.middle_of(label.area), [spot.at, tip]) < 5.01
   })
 }

@@ -1,7 +1,7 @@
 import ./beginner
 import ./club
-import ./key_reader
-import ./paper { Area, Dot, Page, distance }
+import ./geometry { distance, distance_to_trail }
+import ./paper { Page }
 
 fn source(number: Number) -> Text? {
   made = try guided.make(puzzle.make(number))
@@ -25,7 +25,7 @@ test "guided puzzle 7 has the trails of puzzle 7, eight spots and sixteen empty 
 }
 
 test "the guided sheet says how to take a reading" {
-  prose = key_reader.words_on(printed(7)).map(each => each.text).join(" ")
+  prose = paper.prose_on(printed(7))
   for phrase in [
     "the square for left to right, or the ring for right to left",
     "the first meeting with the other trail, in whole millimeters, to the middle of the paint",
@@ -64,7 +64,7 @@ fn check_spots(sheet: Page) {
       expect distance(spot.square, club.ahead(own, at, "left to right", 6.0)) < 0.01
       expect distance(spot.ring, club.ahead(own, at, "right to left", 6.0)) < 0.01
       expect spots.all(each => each == spot or distance(each.at, spot.at) >= 15.0)
-      expect club.distance_to_trail(spot.at, other) >= 3.0
+      expect distance_to_trail(spot.at, other) >= 3.0
       expect 8.0 <= spot.at.x <= 242.0 and 8.0 <= spot.at.y <= 108.0
     }
   }
@@ -74,11 +74,11 @@ fn check_names(sheet: Page) {
   (tracks, spots, names) =
     (club.tracks_on(sheet), beginner.spots_on(sheet), beginner.names_on(sheet))
   expect names.size == 8
-  for dot in names.flat_map(name => beginner.dots_in(name.1)) {
+  for dot in names.flat_map(name => geometry.dots_in(name.1)) {
     expect 0.0 < dot.x < 250.0 and 0.0 < dot.y < 116.0
-    expect club.distance_to_trail(dot, tracks.a) > 0.65
-    expect club.distance_to_trail(dot, tracks.b) > 0.65
-    expect spots.all(spot => club.distance_to_trail(dot, [spot.ring, spot.square]) > 1.63)
+    expect distance_to_trail(dot, tracks.a) > 0.65
+    expect distance_to_trail(dot, tracks.b) > 0.65
+    expect spots.all(spot => distance_to_trail(dot, [spot.ring, spot.square]) > 1.63)
     expect names.count(name => name.1.has(dot)) <= 1
   }
 }
@@ -86,7 +86,7 @@ fn check_names(sheet: Page) {
 // Rule 7, against the answer that the club finds by measuring everywhere.
 fn check_rows(sheet: Page) {
   (tracks, spots) = (club.tracks_on(sheet), beginner.spots_on(sheet))
-  [(answer, length)] = club.solve(tracks) else panic("a puzzle has one solution")
+  (answer, length) = club.only_solution(tracks)
   for row in beginner.fill_in(sheet) {
     lengths = row.lengths().sorted()
     expect row.is_ticked == (row.guess == answer)
@@ -119,8 +119,8 @@ fn check_rulers(sheet: Page) {
 
       reach = straight.map(length => length - 5.0) else 100.0
       tip = spot.along(row.mark, reach)
-      expect club.distance_to_trail(tip, front) > 0.65
-      expect front.all(dot => club.distance_to_trail(dot, [spot.at, tip]) > 0.65)
+      expect distance_to_trail(tip, front) > 0.65
+      expect front.all(dot => distance_to_trail(dot, [spot.at, tip]) > 0.65)
       if straight is some(length) {
         expect marks.all(mark => distance(mark, spot.along(row.mark, length)) > 1.63)
       }

@@ -1,6 +1,7 @@
 // Reads a printed key as a person would, by where things are and what color they have.
 import ./club { Guess, Picture }
-import ./paper { Dot, Mark, Page, distance }
+import ./geometry { Area, Dot, distance }
+import ./paper { Mark, Page, Words, words_on }
 
 // It runs from a dot to an arrowhead, in a full-size picture's millimeters.
 pub data Arrow { from: Dot, to: Dot, color: Text, label: Int? }
@@ -10,15 +11,6 @@ pub data Bar { length: F64, caption: Text }
 // What the key shows under the heading for one choice. If it has no picture of its own, its arrows
 // are those of its color in the large picture.
 pub data Panel { guess: Guess, finding: Text, arrows: List<Arrow>, bars: List<Bar> }
-
-pub data Words { text: Text, at: Dot, color: Text }
-
-pub fn words_on(page: Page) -> List<Words> {
-  page.marks.filter_map(mark => {
-    :words(text, at, _) = mark.shape else return none
-    Words { text, at, color: mark.fill }
-  })
-}
 
 fn guess_in(heading: Str) -> Guess? {
   club.guesses.first_where(guess => heading == "{guess.front} in front, {guess.direction}")
@@ -35,7 +27,7 @@ pub fn panels_on(key: Page) -> List<Panel> {
 }
 
 fn panel_under(key: Page, heading: Words, right: F64) -> Panel {
-  column = paper.Area { corner: heading.at, width: right - heading.at.x - 1.0, height: key.height }
+  column = Area { corner: heading.at, width: right - heading.at.x - 1.0, height: key.height }
   below = words_on(key).filter(words => column.has(words.at) and words.at.y > heading.at.y)
   finding = below.min_by(words => words.at.y) else panic("{heading.text} has no finding")
 

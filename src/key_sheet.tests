@@ -1,5 +1,6 @@
 // These tests hold the two printed pages against each other, with the club's own ruler.
 import ./club { Guess }
+import ./geometry { Dot, distance, distance_to_trail }
 import ./key_reader { Arrow, Panel }
 import ./paper { Page }
 import ./puzzle_sheet
@@ -10,19 +11,13 @@ fn pages(number: puzzle.Number) -> (Page, Page) {
   (paper.print(puzzle_sheet.draw(number, made.tracks).xml()), paper.print(draw(made).xml()))
 }
 
-fn only_solution(tracks: club.Tracks) -> (Guess, Int) {
-  solutions = club.solve(tracks)
-  expect solutions.size == 1
-  solutions[0]
-}
-
 test "the club finds the key's answer, and the other three fail by 5 mm" (number: puzzle.Number) {
   set_time_limit(120s)
   (sheet, key) = pages(number)
   tracks = club.tracks_on(sheet)
-  (answer, length) = only_solution(tracks)
+  (answer, length) = club.only_solution(tracks)
   rear = if answer.front == "A" { "B" } else { "A" }
-  words = key_reader.words_on(key).map(words => words.text)
+  words = paper.texts_on(key)
   expect words[..3] == [
     "{answer.front} was in front, riding {answer.direction}",
     "Each dot is the rear wheel on trail {rear}. Ahead of it, trail {answer.front} is always {length} mm away, which is the bicycle’s length. Behind it, the lengths disagree.",
@@ -50,7 +45,7 @@ test "each of the key's three pictures has the puzzle's trails" (number: puzzle.
     shown = club.tracks_in(key, picture)
     for (trail, original) in [(shown.a, tracks.a), (shown.b, tracks.b)] {
       expect trail.size == original.size
-      for i, dot in trail { expect paper.distance(dot, original[i]) < 1e-9 }
+      for i, dot in trail { expect distance(dot, original[i]) < 1e-9 }
     }
   }
 }
@@ -73,14 +68,14 @@ fn check_arrows(number: puzzle.Number) {
   for panel in panels {
     (front, rear) = tracks.front_and_rear(panel.guess)
     for arrow in panel.arrows {
-      (at, reach) = (start_of(arrow, rear), paper.distance(arrow.from, arrow.to))
-      expect paper.distance(club.ahead(rear, at, panel.guess.direction, reach), arrow.to) < 0.1
+      (at, reach) = (start_of(arrow, rear), distance(arrow.from, arrow.to))
+      expect distance(club.ahead(rear, at, panel.guess.direction, reach), arrow.to) < 0.1
       if arrow.label is some(label) {
-        expect club.distance_to_trail(arrow.to, front) < 0.01
+        expect distance_to_trail(arrow.to, front) < 0.01
         expect reach.is_near(F64(label), 0.502)
         expect not cuts_across(arrow, reach - 0.1, front)
       } else {
-        expect club.distance_to_trail(arrow.to, front) >= 2.99
+        expect distance_to_trail(arrow.to, front) >= 2.99
         expect not cuts_across(arrow, 300.0, front)
       }
     }
@@ -89,23 +84,23 @@ fn check_arrows(number: puzzle.Number) {
 
 // The file has three decimal places, which can tip a line that only grazes a trail over it. So a
 // crossing counts only if it's still there when the arrow's tip is moved by that rounding.
-fn cuts_across(arrow: Arrow, length: F64, trail: [paper.Dot]) -> Bool {
+fn cuts_across(arrow: Arrow, length: F64, trail: [Dot]) -> Bool {
   [(0.002, 0.0), (-0.002, 0.0), (0.0, 0.002), (0.0, -0.002)].all(((x, y)) => {
-    moved = Arrow { ..arrow, to: paper.Dot { x: arrow.to.x + x, y: arrow.to.y + y } }
-    club.crossings(arrow.from, along(moved, length), trail) > 0
+    moved = Arrow { ..arrow, to: Dot { x: arrow.to.x + x, y: arrow.to.y + y } }
+    geometry.crossings(arrow.from, along(moved, length), trail) > 0
   })
 }
 
 // Returns which of the rear trail's points the arrow starts at.
-fn start_of(arrow: Arrow, rear: [paper.Dot]) -> Int {
-  at = rear.find_where(dot => paper.distance(dot, arrow.from) < 1e-9)
+fn start_of(arrow: Arrow, rear: [Dot]) -> Int {
+  at = rear.find_where(dot => distance(dot, arrow.from) < 1e-9)
   at else panic("an arrow doesn't start on the rear trail")
 }
 
 // Returns the place this far from the arrow's dot, the way that it points.
-fn along(arrow: Arrow, length: F64) -> paper.Dot {
-  share = length / paper.distance(arrow.from, arrow.to)
-  paper.Dot {
+fn along(arrow: Arrow, length: F64) -> Dot {
+  share = length / distance(arrow.from, arrow.to)
+  Dot {
     x: arrow.from.x + (arrow.to.x - arrow.from.x) * share,
     y: arrow.from.y + (arrow.to.y - arrow.from.y) * share,
   }
@@ -120,16 +115,16 @@ fn arrows_on_paint(number: puzzle.Number) -> List<Arrow> {
   key_reader.panels_on(key).flat_map(panel => {
     front = tracks.front_and_rear(panel.guess).0
     panel.arrows.filter(arrow => {
-      reach = if arrow.label is none { 300.0 } else { paper.distance(arrow.from, arrow.to) - 5.0 }
+      reach = if arrow.label is none { 300.0 } else { distance(arrow.from, arrow.to) - 5.0 }
       meets_paint(arrow, reach, front, paint.stroke_width)
     })
   })
 }
 
-fn meets_paint(arrow: Arrow, reach: F64, trail: [paper.Dot], paint_width: F64) -> Bool {
+fn meets_paint(arrow: Arrow, reach: F64, trail: [Dot], paint_width: F64) -> Bool {
   var length = 0.0
   while length <= reach {
-    gap = club.distance_to_trail(along(arrow, length), trail) - paint_width / 2.0
+    gap = distance_to_trail(along(arrow, length), trail) - paint_width / 2.0
     if gap <= 0.0 { return true }
     length += max(gap, 0.05)
   }
@@ -173,7 +168,7 @@ test "the key passes only the club's answer, and its arrows bear out each findin
   set_time_limit(120s)
   (sheet, key) = pages(number)
   (tracks, panels) = (club.tracks_on(sheet), key_reader.panels_on(key))
-  (answer, length) = only_solution(tracks)
+  (answer, length) = club.only_solution(tracks)
   expect panels.size == 4 and club.guesses.all(guess => panels.any(panel => panel.guess == guess))
 
   (right, reversed) = (panels[0], panels[1])

@@ -1,6 +1,5 @@
 // These tests run the real main on a simulated machine.
 import server/scenarios { CommandResult, check_all_or_nothing, read_file, run_command }
-import ./key_reader
 import ./paper
 
 fn with_tool(scene: fn()) {
@@ -113,7 +112,7 @@ test "the answers are for the set that was asked for" with scenarios {
 // Returns the words that are printed on each page of a set.
 fn words_in(set: Str) -> List<List<Text>> {
   set.split_text("<section>").list()[1..].map(section => {
-    key_reader.words_on(paper.print(section.cut_text("</section>").0)).map(each => each.text)
+    paper.texts_on(paper.print(section.cut_text("</section>").0))
   })
 }
 

@@ -3,11 +3,7 @@
 //
 // It knows only the SVG that the pages use, and panics at anything else, so that a new attribute
 // can't move or hide a mark unnoticed.
-import ./club
-
-pub data Dot { x: F64, y: F64 }
-
-pub data Area { corner: Dot, width: F64, height: F64 }
+import ./geometry { Area, Dot, distance, distance_to_trail }
 
 pub data Page {
   width: F64,
@@ -36,11 +32,18 @@ pub type Shape =
   | polygon(List<Dot>)
   | words(text: Text, at: Dot, size: F64)
 
-pub fn distance(from: Dot, to: Dot) -> F64 { (to.x - from.x).hypot(to.y - from.y) }
+pub data Words { text: Text, at: Dot, color: Text }
 
-pub fn Area.has(self, dot: Dot) -> Bool {
-  0.0 <= dot.x - @corner.x <= @width and 0.0 <= dot.y - @corner.y <= @height
+pub fn words_on(page: Page) -> List<Words> {
+  page.marks.filter_map(mark => {
+    :words(text, at, _) = mark.shape else return none
+    Words { text, at, color: mark.fill }
+  })
 }
+
+pub fn texts_on(page: Page) -> List<Text> { words_on(page).map(words => words.text) }
+
+pub fn prose_on(page: Page) -> Text { texts_on(page).join(" ") }
 
 // Whether this is a solid box or disc with the dot inside it.
 pub fn Mark.covers(self, dot: Dot) -> Bool {
@@ -82,7 +85,7 @@ pub fn color_at(marks: [Mark], dot: Dot) -> Color {
   for mark in marks {
     if not mark.window.has(dot) { continue }
     if mark.covers(dot) { color = Color(mark.fill) }
-    if mark.shape is :curve(dots) and club.distance_to_trail(dot, dots) < mark.stroke_width / 2.0 {
+    if mark.shape is :curve(dots) and distance_to_trail(dot, dots) < mark.stroke_width / 2.0 {
       color = color.under(Color(mark.stroke), mark.stroke_opacity)
     }
   }

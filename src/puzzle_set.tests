@@ -1,5 +1,4 @@
-import ./club
-import ./paper { Dot }
+import ./geometry { Dot }
 
 // Returns the guided, plain and loop numbers.
 fn numbers(start: Number, per_level: PerLevel) -> List<List<Int>> {
@@ -30,7 +29,7 @@ test "a set goes on from the largest number to 0" {
 fn has_loop(solved: Puzzle) -> Bool {
   rear = solved.tracks.trail(solved.answer.front.other()).points.map(at => Dot { x: at.x, y: at.y })
   for i in 1..rear.size {
-    if club.crossings(rear[i - 1], rear[i], rear[i + 1..]) > 0 { return true }
+    if geometry.crossings(rear[i - 1], rear[i], rear[i + 1..]) > 0 { return true }
   }
 
   false

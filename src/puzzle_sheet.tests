@@ -1,17 +1,11 @@
 import ./club
-import ./key_reader
-import ./paper
+import ./geometry { distance }
+import ./paper { Page, prose_on }
 import ./trail { Trail }
 
 const note_words = "A trail runs back along itself here, so its loop can be followed either way round. Try both ways."
 
-fn prose_on(sheet: paper.Page) -> Text {
-  key_reader.words_on(sheet).map(each => each.text).join(" ")
-}
-
-fn printed(number: Number) -> paper.Page {
-  paper.print(draw(number, puzzle.make(number).tracks).xml())
-}
+fn printed(number: Number) -> Page { paper.print(draw(number, puzzle.make(number).tracks).xml()) }
 
 // Returns a sheet's source without its number, its trails' points, the heights of their letters and
 // any note about a loop.
@@ -52,10 +46,10 @@ test "the note is the same whichever trail runs back, and is all that's added" {
 
 test "the sheet offers all four answers, and states the rule that they're judged by" {
   sheet = printed(7)
-  words = key_reader.words_on(sheet)
+  words = paper.words_on(sheet)
   rows = club.badges_on(sheet).filter_map(badge => {
     rest = try words.first_where(each => {
-      each.text.starts_with("in front") and paper.distance(each.at, badge.center) < 5.0
+      each.text.starts_with("in front") and distance(each.at, badge.center) < 5.0
     })
 
     "{badge.letter} {rest.text}"
@@ -81,7 +75,7 @@ test "the sheet lets the club skip only what the ruler test does" {
 }
 
 // Returns how many of a ruler's meetings with the other trail the sheet tells the club to note.
-fn meetings_to_note(sheet: paper.Page) -> Int {
+fn meetings_to_note(sheet: Page) -> Int {
   prose = prose_on(sheet)
   if prose.contains("note every length") { Int.max_value() } else { 1 }
 }
@@ -90,11 +84,11 @@ fn meetings_to_note(sheet: paper.Page) -> Int {
 fn check_length_turns_up(number: Number) {
   sheet = printed(number)
   (tracks, noted) = (club.tracks_on(sheet), meetings_to_note(sheet))
-  [(guess, length)] = club.solve(tracks) else panic("a puzzle has one solution")
+  (guess, length) = club.only_solution(tracks)
   (front, rear) = tracks.front_and_rear(guess)
   for at in 1..rear.size - 1 {
     short_of_wheel = club.ahead(rear, at, guess.direction, F64(length) - 3.0)
-    expect club.crossings(rear[at], short_of_wheel, front) < noted
+    expect geometry.crossings(rear[at], short_of_wheel, front) < noted
   }
 }
 
@@ -116,7 +110,7 @@ test "puzzle 2514 sends the club between the bends too" {
 }
 
 // Returns the guesses that are left to a club that measures only where the sheet tells it to.
-fn guesses_left(sheet: paper.Page) -> List<club.Guess> {
+fn guesses_left(sheet: Page) -> List<club.Guess> {
   (tracks, prose) = (club.tracks_on(sheet), prose_on(sheet))
   club.guesses.filter(guess => {
     bends = club.bends(tracks.front_and_rear(guess).1)
@@ -131,14 +125,14 @@ test "a club that measures only where the sheet says is left with just the answe
   set_time_limit(120s)
   for number in List.filled_by(200, i => i) + [2514] {
     sheet = printed(number)
-    [(answer, _)] = club.solve(club.tracks_on(sheet)) else panic("a puzzle has one solution")
+    (answer, _) = club.only_solution(club.tracks_on(sheet))
     expect (number, guesses_left(sheet)) == (number, [answer])
   }
 }
 
 // Whether the sheet has the note, which has to be there just once and outside the picture.
-fn has_loop_note(sheet: paper.Page) -> Bool {
-  notes = key_reader.words_on(sheet).filter(words => words.text == note_words)
+fn has_loop_note(sheet: Page) -> Bool {
+  notes = paper.words_on(sheet).filter(words => words.text == note_words)
   expect notes.size <= 1 and notes.all(note => not club.pictures_on(sheet)[0].area.has(note.at))
   notes.size == 1
 }
@@ -206,8 +200,6 @@ test "both trails are written from edge to edge, left to right, in even steps" (
   tracks = club.tracks_on(paper.print(sheet))
   for trail in [tracks.a, tracks.b] {
     expect trail[trail.size - 1].x == 250.0
-    for i in 1..trail.size {
-      expect paper.distance(trail[i - 1], trail[i]).is_near(1.0, 0.01)
-    }
+    for i in 1..trail.size { expect distance(trail[i - 1], trail[i]).is_near(1.0, 0.01) }
   }
 }

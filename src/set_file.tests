@@ -1,15 +1,12 @@
 import ./beginner
 import ./guided { Guided }
-import ./key_reader
 import ./paper
 
 fn pages_in(file: Html) -> List<Text> {
   file.text().split_text("<section>").list()[1..].map(page => page.cut_text("</section>").0)
 }
 
-fn words_on(page: Str) -> List<Text> {
-  key_reader.words_on(paper.print(page)).map(each => each.text)
-}
+fn words_on(page: Str) -> List<Text> { paper.texts_on(paper.print(page)) }
 
 // Takes away the element with this note, which has to be there.
 fn without_note(page: Str, set_note: Str) -> Text {
@@ -78,7 +75,7 @@ test "apart from its sheets, a set's source has only its number" (start: Number)
 
 // Returns the lines of the list as they're printed, from the top.
 fn listed(page: Str) -> List<Text> {
-  words = key_reader.words_on(paper.print(page)).filter(each => each.at.y > 30.0)
+  words = paper.words_on(paper.print(page)).filter(each => each.at.y > 30.0)
   expect words.all(each => each.at.y < 200.0)
 
   var lines = List<Text>()
