@@ -1,29 +1,9 @@
 // These tests look at the finished pages as they come out of a printer.
 import ./club
 import ./geometry { Dot, distance, distance_to_trail }
-import ./guided
-import ./guided_key
-import ./guided_sheet
-import ./key_sheet
 import ./paper { Color, Page, contrast }
 import ./puzzle
-import ./puzzle_sheet
-
-fn printed_pages(number: puzzle.Number) -> List<Page> {
-  made = puzzle.make(number)
-  [
-    paper.print(puzzle_sheet.draw(number, made.tracks).xml()),
-    paper.print(key_sheet.draw(made).xml()),
-  ]
-}
-
-fn guided_pages(number: puzzle.Number) -> List<Page> {
-  made = guided.make(puzzle.make(number)) else return []
-  [
-    paper.print(guided_sheet.draw(number, made.solved.tracks, made.markings).xml()),
-    paper.print(guided_key.draw(made).xml()),
-  ]
-}
+import ./samples { plain_pages }
 
 // Whether the mark's ink at this dot is on the page, isn't painted over, and stands out in gray.
 fn shows(page: Page, index: Int, ink: Str, dot: Dot) -> Bool {
@@ -34,14 +14,21 @@ fn shows(page: Page, index: Int, ink: Str, dot: Dot) -> Bool {
 }
 
 test "a page fits both A4 and US Letter, sideways and at full size" {
-  for page in printed_pages(7) {
+  (sheet, key) = plain_pages(7)
+  for page in [sheet, key] {
     expect page.width + 2.0 * page.margin <= 279.4 and page.height + 2.0 * page.margin <= 210.0
   }
 }
 
 test "every word, line and trail can be seen" (number: puzzle.Number) {
   set_time_limit(120s)
-  for page in printed_pages(number) + guided_pages(number) {
+  (sheet, key) = plain_pages(number)
+  var pages: List<Page> = [sheet, key]
+  if samples.try_guided_pages(number) is some((guided_sheet, guided_key)) {
+    pages += [guided_sheet, guided_key]
+  }
+
+  for page in pages {
     for index, mark in page.marks {
       expect mark.stroke_opacity == 1.0 or mark.shape is :curve(_)
       match mark.shape {
@@ -70,7 +57,8 @@ test "the two paints differ in gray" { expect contrast(Color(paint(:a)), Color(p
 
 test "each trail has its own letter beside both of its ends" (number: puzzle.Number) {
   set_time_limit(120s)
-  for page in printed_pages(number) {
+  (sheet, key) = plain_pages(number)
+  for page in [sheet, key] {
     (picture, tracks) = (club.pictures_on(page)[0], club.tracks_on(page))
     badges = club.badges_on(page)
       .map(badge => club.Badge { ..badge, center: picture.locate(badge.center) })
@@ -103,7 +91,8 @@ fn disc_color(page: Page, letter: Str) -> Color {
 
 test "both paints show where the trails run together" {
   (number, left, right) = each((5096, 2.0, 44.0), (600, 112.0, 139.0), (763, 169.0, 189.0))
-  for page in printed_pages(number) {
+  (sheet, key) = plain_pages(number)
+  for page in [sheet, key] {
     tracks = club.tracks_on(page)
     for picture in club.pictures_on(page) {
       marks = page.marks[..end_of_paint(page, picture)]
@@ -127,7 +116,7 @@ data Looks { ground: Color, a: Color, b: Color, both: Color }
 
 // Reads the looks from one sheet. Every other picture has to match them, whatever its answer is.
 fn sample_looks() -> Looks {
-  sheet = printed_pages(5096)[0]
+  sheet = samples.plain_sheet(5096)
   (picture, tracks) = (club.pictures_on(sheet)[0], club.tracks_on(sheet))
   shared_dot = tracks.a.first_where(dot => distance_to_trail(dot, tracks.b) < 0.1)
     else panic("the trails never meet")
@@ -166,11 +155,11 @@ fn dots_across(trail: [Dot]) -> List<Dot> {
 }
 
 fn check_looks(number: puzzle.Number) {
-  (looks, pages) = (sample_looks(), printed_pages(number))
-  tracks = club.tracks_on(pages[0])
+  (sheet, key) = plain_pages(number)
+  (looks, tracks) = (sample_looks(), club.tracks_on(sheet))
   dots = dots_across(tracks.a) + dots_across(tracks.b)
   wanted = dots.map(dot => looks.at(dot, tracks))
-  for page in pages {
+  for page in [sheet, key] {
     for picture in club.pictures_on(page) {
       marks = page.marks[..end_of_paint(page, picture)]
       for i, dot in dots {
@@ -198,7 +187,7 @@ test "the colors hold along a shared stretch, at a crossing and where a trail cr
 
 test "the key's arrows, dots and labels lie over the paint" (number: puzzle.Number) {
   set_time_limit(120s)
-  key = printed_pages(number)[1]
+  key = plain_pages(number).1
   for picture in club.pictures_on(key) {
     for mark in key.marks[..end_of_paint(key, picture)] {
       match mark.shape {

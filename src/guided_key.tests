@@ -2,23 +2,16 @@
 import ./beginner { Row, Spot }
 import ./club { Guess }
 import ./geometry { Area, Dot, distance, distance_to_trail }
-import ./guided_sheet
 import ./key_reader
 import ./paper { Page }
 import ./puzzle { Number }
-
-// Returns the sheet and its key, if the number has spots.
-fn pages(number: Number) -> (Page, Page)? {
-  made = try guided.make(puzzle.make(number))
-  sheet = guided_sheet.draw(number, made.solved.tracks, made.markings)
-  (paper.print(sheet.xml()), paper.print(draw(made).xml()))
-}
+import ./samples { guided_pages, try_guided_pages }
 
 test "guided keys 7 and 2 tick only their answers" {
   (number, front, direction, columns, length) =
     each((7, "B", "left to right", "A1 A2 A3 A4", 29), (2, "A", "right to left", "B1 B2 B3 B4", 27))
 
-  (_, key) = pages(number) else panic("the puzzle has no spots")
+  (_, key) = guided_pages(number)
   [row] = beginner.table_on(key).filter(row => row.is_ticked) else panic("one row is ticked")
   expect row.guess == Guess { front, direction } and row.columns.join(" ") == columns
   expect row.lengths() == [length, length, length, length]
@@ -30,28 +23,28 @@ test "guided keys 7 and 2 tick only their answers" {
 
 test "a guided key has its sheet's picture, the beginner's table and true arrows" (number: Number) {
   set_time_limit(120s)
-  (sheet, key) = pages(number) else return
+  (sheet, key) = try_guided_pages(number) else return
   check_key(sheet, key)
 }
 
 test "the first guided keys have those too" {
-  (sheet, key) = pages(each(0..12)) else panic("the puzzle has no spots")
+  (sheet, key) = guided_pages(each(0..12))
   check_key(sheet, key)
 }
 
 test "a miss behind a rear spot is a dashed arrow" {
-  (sheet, key) = pages(each(39, 68)) else panic("the puzzle has no spots")
+  (sheet, key) = guided_pages(each(39, 68))
   expect key.marks.any(mark => mark.is_dashed)
   check_key(sheet, key)
 }
 
 test "a 12 mm arrow with a ring at its middle isn't taken for a guide" {
-  (sheet, key) = pages(869) else panic("the puzzle has no spots")
+  (sheet, key) = guided_pages(869)
   check_key(sheet, key)
 }
 
 test "the place where B2 reads 82 mm in key 166 is clear" {
-  (_, key) = pages(166) else panic("the puzzle has no spots")
+  (_, key) = guided_pages(166)
   row = beginner.table_on(key)[1]
   (spot, front) = (row.spots(beginner.spots_on(key))[1], club.tracks_on(key).a)
   expect (spot.name, row.mark, row.cells[1]) == ("B2", "ring", "82")
@@ -74,7 +67,7 @@ fn labels_near_ends(key: Page) -> List<Label> {
 // The numbers are fixed, because a rare label has no such room, and its spots can't be discarded.
 test "every label is 1 mm clear of every place where a reading ends" {
   set_time_limit(120s)
-  (sheet, key) = pages(each(100..180)) else return
+  (sheet, key) = try_guided_pages(each(100..180)) else return
   expect labels_near_ends(key).map(label => label.text) == []
   check_key(sheet, key)
 }
@@ -82,7 +75,7 @@ test "every label is 1 mm clear of every place where a reading ends" {
 // In the usual places, the label in 23458 has no room, and the others are nearer to another arrow.
 test "a crowded label still moves clear, and is nearest to its own arrow" {
   (number, text) = each((23_458, "17"), (8321, "18"), (16_306, "8"), (26_649, "10"))
-  (sheet, key) = pages(number) else panic("the puzzle has no spots")
+  (sheet, key) = guided_pages(number)
   expect labels_near_ends(key) == []
   check_key(sheet, key)
 
@@ -98,7 +91,7 @@ test "a crowded label still moves clear, and is nearest to its own arrow" {
 }
 
 test "a label with no such room stays where it was, and its number keeps its spots" {
-  (sheet, key) = pages(4401) else panic("the puzzle has no spots")
+  (sheet, key) = guided_pages(4401)
   [label] = labels_near_ends(key) else panic("one label has no room")
   middle = geometry.middle_of(label.area)
   expect (label.text, middle.x.to_fixed(3), middle.y.to_fixed(3)) == ("10", "106.133", "70.113")
@@ -106,7 +99,7 @@ test "a label with no such room stays where it was, and its number keeps its spo
 }
 
 test "key 241342 says that a ruler misses, since its red lengths agree" {
-  (_, key) = pages(241_342) else panic("the puzzle has no spots")
+  (_, key) = guided_pages(241_342)
   rows = beginner.table_on(key)
   expect rows.any(row => row.cells == ["miss", "12", "11", "12"])
   expect paper.texts_on(key)[1].ends_with("bicycle’s length. Behind it, a ruler misses.")
@@ -114,7 +107,7 @@ test "key 241342 says that a ruler misses, since its red lengths agree" {
 
 // Besides a miss, the red lengths are 4 mm apart in 251, and just 10 mm in 2386.
 test "what a key says of its red arrows is true when one of them is a miss" {
-  (sheet, key) = pages(each(251, 2386, 241_342)) else panic("the puzzle has no spots")
+  (sheet, key) = guided_pages(each(251, 2386, 241_342))
   check_key(sheet, key)
 }
 

@@ -2,18 +2,10 @@ import ./beginner
 import ./club
 import ./geometry { distance, distance_to_trail }
 import ./paper { Page }
-
-fn source(number: Number) -> Text? {
-  made = try guided.make(puzzle.make(number))
-  draw(number, made.solved.tracks, made.markings).xml()
-}
-
-fn printed(number: Number) -> Page {
-  paper.print(source(number) else panic("puzzle {number} has no spots"))
-}
+import ./samples { guided_pages }
 
 test "guided puzzle 7 has the trails of puzzle 7, eight spots and sixteen empty cells" {
-  (sheet, plain) = (printed(7), paper.print(puzzle_sheet.draw(7, puzzle.make(7).tracks).xml()))
+  (sheet, plain) = (guided_pages(7).0, samples.plain_sheet(7))
   expect club.tracks_on(sheet) == club.tracks_on(plain)
   expect beginner.spots_on(sheet).map(spot => spot.name).join(" ") == "A1 A2 A3 A4 B1 B2 B3 B4"
 
@@ -25,7 +17,7 @@ test "guided puzzle 7 has the trails of puzzle 7, eight spots and sixteen empty 
 }
 
 test "the guided sheet says how to take a reading" {
-  prose = paper.prose_on(printed(7))
+  prose = paper.prose_on(guided_pages(7).0)
   for phrase in [
     "the square for left to right, or the ring for right to left",
     "the first meeting with the other trail, in whole millimeters, to the middle of the paint",
@@ -39,10 +31,10 @@ test "the guided sheet says how to take a reading" {
 // A number with no spots has no sheet to check. src/guided.tests counts those.
 test "a guided sheet meets the rules for its spots, names, rows and rulers" (number: Number) {
   set_time_limit(120s)
-  check_sheet(paper.print(source(number) else return))
+  check_sheet(paper.print(samples.guided_sheet_source(number) else return))
 }
 
-test "the first guided sheets meet those rules" { check_sheet(printed(each(0..12))) }
+test "the first guided sheets meet those rules" { check_sheet(guided_pages(each(0..12)).0) }
 
 fn check_sheet(sheet: Page) {
   check_spots(sheet)
@@ -130,7 +122,7 @@ fn check_rulers(sheet: Page) {
 
 // Returns a sheet's source without its number, or any of the positions in its picture.
 fn fixed_part(number: Number) -> Text? {
-  whole = (try source(number)).replace("Puzzle {number}", "Puzzle")
+  whole = (try samples.guided_sheet_source(number)).replace("Puzzle {number}", "Puzzle")
   (picture, some(rest)) = whole.cut_text("A bicycle from above") else panic("there's no diagram")
   parts = picture.split('"').list()
   var kept = ""

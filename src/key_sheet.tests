@@ -2,18 +2,12 @@
 import ./club { Guess }
 import ./geometry { Dot, distance, distance_to_trail }
 import ./key_reader { Arrow, Panel }
-import ./paper { Page }
-import ./puzzle_sheet
-
-// Returns the puzzle's page and the key's.
-fn pages(number: puzzle.Number) -> (Page, Page) {
-  made = puzzle.make(number)
-  (paper.print(puzzle_sheet.draw(number, made.tracks).xml()), paper.print(draw(made).xml()))
-}
+import ./paper
+import ./samples { plain_pages }
 
 test "the club finds the key's answer, and the other three fail by 5 mm" (number: puzzle.Number) {
   set_time_limit(120s)
-  (sheet, key) = pages(number)
+  (sheet, key) = plain_pages(number)
   tracks = club.tracks_on(sheet)
   (answer, length) = club.only_solution(tracks)
   rear = if answer.front == "A" { "B" } else { "A" }
@@ -32,13 +26,13 @@ test "the club finds the key's answer, and the other three fail by 5 mm" (number
 
 test "a puzzle whose trails run together has its answer" {
   (number, front, length) = each((5096, "B", 26), (600, "A", 25))
-  right = key_reader.panels_on(pages(number).1)[0]
+  right = key_reader.panels_on(plain_pages(number).1)[0]
   expect right.guess == Guess { front, direction: "left to right" } and labels(right)[0] == length
 }
 
 test "each of the key's three pictures has the puzzle's trails" (number: puzzle.Number) {
   set_time_limit(120s)
-  (sheet, key) = pages(number)
+  (sheet, key) = plain_pages(number)
   (tracks, pictures) = (club.tracks_on(sheet), club.pictures_on(key))
   expect pictures.size == 3
   for picture in pictures {
@@ -62,7 +56,7 @@ test "an arrow that grazes the trail on its way still reads true" {
 }
 
 fn check_arrows(number: puzzle.Number) {
-  (sheet, key) = pages(number)
+  (sheet, key) = plain_pages(number)
   (tracks, panels) = (club.tracks_on(sheet), key_reader.panels_on(key))
   expect panels.sum(panel => panel.arrows.size) == key.marks.count(mark => mark.shape is :line(..))
   for panel in panels {
@@ -109,7 +103,7 @@ fn along(arrow: Arrow, length: F64) -> Dot {
 // Returns the arrows along which a ruler meets the other trail's paint where the key says that it
 // doesn't: anywhere for a dashed one, and more than 5 mm short of the tip for any other.
 fn arrows_on_paint(number: puzzle.Number) -> List<Arrow> {
-  (sheet, key) = pages(number)
+  (sheet, key) = plain_pages(number)
   paint = sheet.marks.first_where(mark => mark.shape is :curve(_)) else panic("there's no trail")
   tracks = club.tracks_on(sheet)
   key_reader.panels_on(key).flat_map(panel => {
@@ -158,7 +152,7 @@ fn labels(panel: Panel) -> List<Int> { panel.arrows.filter_map(arrow => arrow.la
 fn spread(panel: Panel) -> Int { (labels(panel).max() else 0) - (labels(panel).min() else 0) }
 
 test "a key keeps its four arrows where no four are off the paint" {
-  panels = key_reader.panels_on(pages(148).1)
+  panels = key_reader.panels_on(plain_pages(148).1)
   expect panels[..2].map(labels) == [[24, 24, 24, 24], [13, 52, 27, 13]]
 }
 
@@ -166,7 +160,7 @@ test "the key passes only the club's answer, and its arrows bear out each findin
   number: puzzle.Number,
 ) {
   set_time_limit(120s)
-  (sheet, key) = pages(number)
+  (sheet, key) = plain_pages(number)
   (tracks, panels) = (club.tracks_on(sheet), key_reader.panels_on(key))
   (answer, length) = club.only_solution(tracks)
   expect panels.size == 4 and club.guesses.all(guess => panels.any(panel => panel.guess == guess))
@@ -195,7 +189,7 @@ test "the key passes only the club's answer, and its arrows bear out each findin
 
 test "the key's bars repeat the large picture's numbers, to one scale" (number: puzzle.Number) {
   set_time_limit(120s)
-  panels = key_reader.panels_on(pages(number).1)
+  panels = key_reader.panels_on(plain_pages(number).1)
   scale = panels[0].bars[0].length / F64(labels(panels[0])[0])
   expect scale > 0.25
   for panel in panels[..2] {

@@ -1,6 +1,6 @@
 // These tests run the real main on a simulated machine.
 import server/scenarios { CommandResult, check_all_or_nothing, read_file, run_command }
-import ./paper
+import ./samples { pages_in, texts_in }
 
 fn with_tool(scene: fn()) {
   scenarios.run(main, autostart: false, files: [("old.svg", "an older page")], scene)
@@ -109,13 +109,6 @@ test "the answers are for the set that was asked for" with scenarios {
   })
 }
 
-// Returns the words that are printed on each page of a set.
-fn words_in(set: Str) -> List<List<Text>> {
-  set.split_text("<section>").list()[1..].map(section => {
-    paper.texts_on(paper.print(section.cut_text("</section>").0))
-  })
-}
-
 test "a set opens with the example that was asked for, which isn't counted" with scenarios {
   set_time_limit(120s)
   (start, options, example, answer, length, count) = each(
@@ -126,12 +119,12 @@ test "a set opens with the example that was asked for, which isn't counted" with
 
   with_tool(() => {
     expect run_command("set {start}{options} --example {example} -o set.html") == CommandResult {}
-    pages = words_in(read_file("set.html") else panic("nothing was saved"))
+    pages = pages_in(read_file("set.html") else panic("nothing was saved")).map(texts_in)
     expect pages.size == count + 1
     expect pages[0][0] == answer and pages[0].has("The bicycle is {length} mm long.")
     expect pages[0][2..4] == ["Key to puzzle {example}", "Set {start}, worked example"]
     expect pages[1][3] == "Set {start}, 1 of {count}"
-    expect pages[1..] == words_in(run_command("set {start}{options}").stdout)
+    expect pages[1..] == pages_in(run_command("set {start}{options}").stdout).map(texts_in)
   })
 }
 
@@ -166,7 +159,7 @@ test "the example that's offered in its place has spots" {
 
 test "a random set that has the example in it is drawn again" {
   for start in [7, 8, 100] { Random.below.answer_next(start - 1) }
-  pages = words_in(draw(:set(none, SetOptions { each: 1, example: 9 })))
+  pages = pages_in(draw(:set(none, SetOptions { each: 1, example: 9 }))).map(texts_in)
   expect pages.map(page => page[2..4].join(" | ")) == [
     "Key to puzzle 9 | Set 100, worked example",
     "Puzzle 101 | Set 100, 1 of 3",

@@ -1,28 +1,23 @@
 import ./club
 import ./geometry { distance }
 import ./paper { Page, prose_on }
+import ./samples { plain_sheet }
 import ./trail { Trail }
 
 const note_words = "A trail runs back along itself here, so its loop can be followed either way round. Try both ways."
 
-fn printed(number: Number) -> Page { paper.print(draw(number, puzzle.make(number).tracks).xml()) }
-
 // Returns a sheet's source without its number, its trails' points, the heights of their letters and
 // any note about a loop.
 fn fixed_part(number: Number) -> List<Text> {
-  sheet = draw(number, puzzle.make(number).tracks).xml().replace("Puzzle {number}", "Puzzle")
-  without_loop_note(sheet).lines().map(line => {
+  var sheet = samples.plain_sheet_source(number).replace("Puzzle {number}", "Puzzle")
+  if sheet.contains(note_words) { sheet = samples.without_note(sheet, note_words) }
+  sheet.lines().map(line => {
     if line.contains("x=\"-4\"") or line.contains("x=\"254\"") {
       without_value(line, "y")
     } else {
       without_value(line, "points")
     }
   })
-}
-
-fn without_loop_note(sheet: Str) -> Text {
-  (before, some(after)) = sheet.cut_text(">{note_words}</text>") else return sheet
-  before.cut_last('<').0 + after
 }
 
 fn without_value(line: Str, attribute: Str) -> Text {
@@ -35,7 +30,7 @@ test "sheets differ only in their trails" (number: Number) {
 }
 
 test "the note is the same whichever trail runs back, and is all that's added" {
-  (both, front_only) = (printed(1855).marks, printed(2767).marks)
+  (both, front_only) = (plain_sheet(1855).marks, plain_sheet(2767).marks)
   [note] = both.filter(mark => mark.shape is :words(text, _, _) and text == note_words) else {
     panic("the sheet has one note")
   }
@@ -45,7 +40,7 @@ test "the note is the same whichever trail runs back, and is all that's added" {
 }
 
 test "the sheet offers all four answers, and states the rule that they're judged by" {
-  sheet = printed(7)
+  sheet = plain_sheet(7)
   words = paper.words_on(sheet)
   rows = club.badges_on(sheet).filter_map(badge => {
     rest = try words.first_where(each => {
@@ -65,7 +60,7 @@ test "the sheet offers all four answers, and states the rule that they're judged
 // Leaving out every ruler that never meets the other trail would let one of this puzzle's wrong
 // choices come within 5 mm. So the sheet mustn't tell the club to skip those.
 test "the sheet lets the club skip only what the ruler test does" {
-  sheet = printed(500_211)
+  sheet = plain_sheet(500_211)
   prose = prose_on(sheet)
   expect prose.contains("Skip a place only if your length would end outside the picture.")
 
@@ -82,7 +77,7 @@ fn meetings_to_note(sheet: Page) -> Int {
 
 // Checks that a club that guessed right notes the bicycle's length wherever it lays its ruler.
 fn check_length_turns_up(number: Number) {
-  sheet = printed(number)
+  sheet = plain_sheet(number)
   (tracks, noted) = (club.tracks_on(sheet), meetings_to_note(sheet))
   (guess, length) = club.only_solution(tracks)
   (front, rear) = tracks.front_and_rear(guess)
@@ -106,7 +101,7 @@ const between_bends = "halfway between one bend and the next"
 // From right to left, the five bends of this puzzle's trail A all read 10 or 11 mm.
 test "puzzle 2514 sends the club between the bends too" {
   advice = "Measure at the top or bottom of every bend, and also {between_bends}."
-  expect prose_on(printed(2514)).contains(advice)
+  expect prose_on(plain_sheet(2514)).contains(advice)
 }
 
 // Returns the guesses that are left to a club that measures only where the sheet tells it to.
@@ -124,7 +119,7 @@ fn guesses_left(sheet: Page) -> List<club.Guess> {
 test "a club that measures only where the sheet says is left with just the answer" {
   set_time_limit(120s)
   for number in List.filled_by(200, i => i) + [2514] {
-    sheet = printed(number)
+    sheet = plain_sheet(number)
     (answer, _) = club.only_solution(club.tracks_on(sheet))
     expect (number, guesses_left(sheet)) == (number, [answer])
   }
@@ -139,15 +134,15 @@ fn has_loop_note(sheet: Page) -> Bool {
 
 // In 1855 both trails do, and in 2767 only the front one.
 test "a sheet says so if a trail runs back along itself" {
-  expect has_loop_note(printed(each(1855, 2767)))
+  expect has_loop_note(plain_sheet(each(1855, 2767)))
 }
 
 test "a sheet with an ordinary loop, or none, has no such note" {
-  expect not has_loop_note(printed(each(2, 2514)))
+  expect not has_loop_note(plain_sheet(each(2, 2514)))
 }
 
 fn check_loop_note(number: Number) {
-  sheet = printed(number)
+  sheet = plain_sheet(number)
   tracks = club.tracks_on(sheet)
   expect has_loop_note(sheet) == [tracks.a, tracks.b].any(trail => club.meets_itself_head_on(trail))
 }
@@ -194,7 +189,7 @@ test "the note needs touching paint within 20 degrees of head-on, in either trai
 }
 
 test "both trails are written from edge to edge, left to right, in even steps" (number: Number) {
-  sheet = draw(number, puzzle.make(number).tracks).xml()
+  sheet = samples.plain_sheet_source(number)
   expect sheet.count("points=\"0,") == 3  // B has two coats.
 
   tracks = club.tracks_on(paper.print(sheet))

@@ -1,27 +1,11 @@
 import ./beginner
-import ./guided { Guided }
 import ./paper
-
-fn pages_in(file: Html) -> List<Text> {
-  file.text().split_text("<section>").list()[1..].map(page => page.cut_text("</section>").0)
-}
-
-fn words_on(page: Str) -> List<Text> { paper.texts_on(paper.print(page)) }
-
-// Takes away the element with this note, which has to be there.
-fn without_note(page: Str, set_note: Str) -> Text {
-  (before, some(after)) = page.cut_text(">{set_note}</text>") else panic("no page has {set_note}")
-  before.cut_last('<').0 + after
-}
-
-fn with_spots(number: Number) -> Guided {
-  guided.make(puzzle.make(number)) else panic("puzzle {number} has no spots")
-}
+import ./samples { pages_in, texts_in, with_spots, without_note }
 
 test "each page of set 7 is its puzzle's own sheet, with a note" {
-  pages = pages_in(sheets(7, puzzle_set.choose(7, 2)))
+  pages = pages_in(sheets(7, puzzle_set.choose(7, 2)).text())
   expect pages.size == 6
-  expect words_on(pages[2]).has("Puzzle 12") and words_on(pages[2]).has("Set 7, 3 of 6")
+  expect texts_in(pages[2]).has("Puzzle 12") and texts_in(pages[2]).has("Set 7, 3 of 6")
   for i, number in [7, 8, 12, 13, 9, 10] {
     tracks = puzzle.make(number).tracks
     own = if i < 2 {
@@ -37,14 +21,14 @@ test "each page of set 7 is its puzzle's own sheet, with a note" {
 test "a worked example is its puzzle's guided key, and the rest of the file is as it was" {
   entries = puzzle_set.choose(7, 2)
   file = sheets(7, entries, with_spots(1))
-  first = pages_in(file)[0]
+  first = pages_in(file.text())[0]
   expect without_note(first, "Set 7, worked example") == guided_key.draw(with_spots(1)).xml()
   expect file.text().replace("<section>{first}</section>\n", "") == sheets(7, entries).text()
 }
 
 test "a ruler on the printed example reads what its table says" {
   (number, length) = each((1, 28), (2, 27), (500, 32))
-  page = paper.print(pages_in(sheets(7, puzzle_set.choose(7, 1), with_spots(number)))[0])
+  page = paper.print(pages_in(sheets(7, puzzle_set.choose(7, 1), with_spots(number)).text())[0])
   rows = beginner.table_on(page)
   expect beginner.fill_in(page) == rows
   expect rows.filter(row => row.is_ticked).map(row => row.lengths()) == [List.filled(4, length)]
@@ -53,18 +37,18 @@ test "a ruler on the printed example reads what its table says" {
 test "only a plain sheet says that a trail runs back along itself" {
   set_time_limit(120s)
   (entries, made) = (puzzle_set.choose(1855, 2), with_spots(2767))
-  pages = pages_in(sheets(1855, entries, made))
-    + pages_in(answers(1855, entries))
+  pages = pages_in(sheets(1855, entries, made).text())
+    + pages_in(answers(1855, entries).text())
     + [guided_sheet.draw(2767, made.solved.tracks, made.markings).xml()]
 
   noted = pages.filter(page => page.contains("runs back along itself"))
-  expect noted.map(page => words_on(page)[2..4].join(" | ")) == ["Puzzle 1855 | Set 1855, 5 of 6"]
+  expect noted.map(page => texts_in(page)[2..4].join(" | ")) == ["Puzzle 1855 | Set 1855, 5 of 6"]
 }
 
 fn around_pages(start: Number) -> Text {
   file = sheets(start, puzzle_set.choose(start, 1))
   var rest: Text = file.text()
-  for page in pages_in(file) { rest = rest.replace(page, "") }
+  for page in pages_in(file.text()) { rest = rest.replace(page, "") }
   rest.replace("Set {start}", "Set")
 }
 
@@ -87,7 +71,7 @@ fn listed(page: Str) -> List<Text> {
 }
 
 test "the answers to set 7 are a list, and then each puzzle's own key with its sheet's note" {
-  pages = pages_in(answers(7, puzzle_set.choose(7, 2)))
+  pages = pages_in(answers(7, puzzle_set.choose(7, 2)).text())
   expect pages.size == 7
   expect listed(pages[0]) == [
     "Place | Level | Puzzle | In front | Riding | Length",
@@ -113,13 +97,13 @@ test "the answers to set 7 are a list, and then each puzzle's own key with its s
 test "the largest set's list fits its page, and its keys match its sheets" {
   set_time_limit(120s)
   entries = puzzle_set.choose(0, 6)
-  (handed_out, kept) = (pages_in(sheets(0, entries)), pages_in(answers(0, entries)))
+  (handed_out, kept) = (pages_in(sheets(0, entries).text()), pages_in(answers(0, entries).text()))
   lines = listed(kept[0])
   expect handed_out.size == 18 and kept.size == 19 and lines.size == 19
   for i, number in [1, 4, 5, 6, 7, 8, 12, 13, 14, 16, 17, 20, 0, 2, 3, 9, 10, 11] {
     level = ["guided", "plain", "loop"][i / 6]
     expect lines[i + 1].starts_with("{i + 1} | {level} | {number} | ")
-    expect words_on(handed_out[i])[2..4] == ["Puzzle {number}", "Set 0, {i + 1} of 18"]
-    expect words_on(kept[i + 1])[2..4] == ["Key to puzzle {number}", "Set 0, {i + 1} of 18"]
+    expect texts_in(handed_out[i])[2..4] == ["Puzzle {number}", "Set 0, {i + 1} of 18"]
+    expect texts_in(kept[i + 1])[2..4] == ["Key to puzzle {number}", "Set 0, {i + 1} of 18"]
   }
 }
