@@ -1,11 +1,79 @@
 // These tests hold a printed guided key against its sheet, as a beginner would fill that in.
 import ./beginner { Row, Spot }
 import ./club { Guess }
-import ./geometry { Area, Dot, distance, distance_to_trail }
-import ./key_reader
+import ./geometry { distance, distance_to_trail }
+import ./key_reader { Label, labels_on }
 import ./paper { Page }
 import ./puzzle { Number }
 import ./samples { guided_pages, try_guided_pages }
+
+fn check_key(sheet: Page, key: Page) {
+  (spots, rows) = (beginner.spots_on(sheet), beginner.fill_in(sheet))
+  expect club.pictures_on(key).size == 1 and club.tracks_on(key) == club.tracks_on(sheet)
+  expect beginner.spots_on(key) == spots and beginner.names_on(key) == beginner.names_on(sheet)
+  expect beginner.table_on(key) == rows
+
+  answer = rows.first_where(row => row.is_ticked) else panic("no row is ticked")
+  shown = rows.filter(row => row.columns == answer.columns)
+  expect key.marks.count(mark => mark.shape is :line(..)) == 16  // Eight are guides.
+  expect labels_on(key).size == shown.sum(row => row.lengths().size)
+  for row in shown {
+    for column, spot in row.spots(spots) { check_arrow(key, row, spot, row.cells[column]) }
+  }
+
+  check_finding(key)
+  areas = labels_on(key).map(label => label.area) + beginner.names_on(key).map(name => name.1)
+  for dot in areas.flat_map(geometry.dots_in) { expect areas.count(area => area.has(dot)) <= 1 }
+}
+
+fn check_arrow(key: Page, row: Row, spot: Spot, cell: Str) {
+  picture = club.pictures_on(key)[0]
+  color = if row.is_ticked { "#14784a" } else { "#c2312d" }
+  arrow = key.marks.first_where(mark => {
+    mark.stroke == color
+      and mark.shape is :line(start, _)
+      and distance(picture.locate(start), spot.at) < 0.002
+  }) else panic("{spot.name} has no arrow")
+
+  :line(from, to) = arrow.shape else panic("an arrow is a line")
+  (length, tip) = (distance(from, to), picture.locate(to))
+  expect distance(spot.along(row.mark, length), tip) < 0.05 and picture.area.has(to)
+  expect key.marks.any(mark => key_reader.is_arrowhead(mark, from, to))
+  expect arrow.is_dashed == (cell == "miss")
+
+  measured = spot.measure(row.mark, club.tracks_on(key).front_and_rear(row.guess).0) else return
+  expect length.is_near(measured, 0.05)
+  expect labels_on(key).any(label => {
+    label.text == cell
+      and label.color == color
+      and distance_to_trail(geometry.middle_of(label.area), [spot.at, tip]) < 5.01
+  })
+}
+
+// Holds what the key says of its red arrows against those arrows.
+fn check_finding(key: Page) {
+  red = labels_on(key).filter(label => label.color == "#c2312d")
+  lengths = red.filter_map(label => label.text.to_int())
+  finding = paper.texts_on(key)[1].cut_text("Behind it, ").1
+  if lengths.any(short => lengths.any(long => long - short >= 10)) {
+    expect finding == "the lengths disagree."
+  } else {
+    expect finding == "a ruler misses." and key.marks.any(mark => mark.is_dashed)
+  }
+}
+
+// Returns the labels that are within 1 mm of where any of the table's sixteen rulers meets its
+// trail.
+fn labels_near_ends(key: Page) -> List<Label> {
+  (tracks, spots) = (club.tracks_on(key), beginner.spots_on(key))
+  ends = beginner.table_on(key).flat_map(row => row.spots(spots).filter_map(spot => {
+    spot.along(row.mark, try spot.measure(row.mark, tracks.front_and_rear(row.guess).0))
+  }))
+
+  labels_on(key).filter(label => ends.any(end => label.gap_to(end) < 1.0))
+}
+
+// The table and the arrows.
 
 test "guided keys 7 and 2 tick only their answers" {
   (number, front, direction, columns, length) =
@@ -43,6 +111,16 @@ test "a 12 mm arrow with a ring at its middle isn't taken for a guide" {
   check_key(sheet, key)
 }
 
+// The labels.
+
+// The numbers are fixed, because a rare label has no such room, and its spots can't be discarded.
+test "every label is 1 mm clear of every place where a reading ends" {
+  set_time_limit(120s)
+  (sheet, key) = try_guided_pages(each(100..180)) else return
+  expect labels_near_ends(key).map(label => label.text) == []
+  check_key(sheet, key)
+}
+
 test "the place where B2 reads 82 mm in key 166 is clear" {
   (_, key) = guided_pages(166)
   row = beginner.table_on(key)[1]
@@ -51,25 +129,6 @@ test "the place where B2 reads 82 mm in key 166 is clear" {
 
   length = spot.measure(row.mark, front) else panic("the ruler meets trail A")
   expect labels_on(key).all(label => label.gap_to(spot.along(row.mark, length)) >= 1.0)
-}
-
-// Returns the labels that are within 1 mm of where any of the table's sixteen rulers meets its
-// trail.
-fn labels_near_ends(key: Page) -> List<Label> {
-  (tracks, spots) = (club.tracks_on(key), beginner.spots_on(key))
-  ends = beginner.table_on(key).flat_map(row => row.spots(spots).filter_map(spot => {
-    spot.along(row.mark, try spot.measure(row.mark, tracks.front_and_rear(row.guess).0))
-  }))
-
-  labels_on(key).filter(label => ends.any(end => label.gap_to(end) < 1.0))
-}
-
-// The numbers are fixed, because a rare label has no such room, and its spots can't be discarded.
-test "every label is 1 mm clear of every place where a reading ends" {
-  set_time_limit(120s)
-  (sheet, key) = try_guided_pages(each(100..180)) else return
-  expect labels_near_ends(key).map(label => label.text) == []
-  check_key(sheet, key)
 }
 
 // In the usual places, the label in 23458 has no room, and the others are nearer to another arrow.
@@ -98,12 +157,7 @@ test "a label with no such room stays where it was, and its number keeps its spo
   check_key(sheet, key)
 }
 
-test "key 241342 says that a ruler misses, since its red lengths agree" {
-  (_, key) = guided_pages(241_342)
-  rows = beginner.table_on(key)
-  expect rows.any(row => row.cells == ["miss", "12", "11", "12"])
-  expect paper.texts_on(key)[1].ends_with("bicycle’s length. Behind it, a ruler misses.")
-}
+// What a key says of its red arrows.
 
 // Besides a miss, the red lengths are 4 mm apart in 251, and just 10 mm in 2386.
 test "what a key says of its red arrows is true when one of them is a miss" {
@@ -111,78 +165,9 @@ test "what a key says of its red arrows is true when one of them is a miss" {
   check_key(sheet, key)
 }
 
-fn check_key(sheet: Page, key: Page) {
-  (spots, rows) = (beginner.spots_on(sheet), beginner.fill_in(sheet))
-  expect club.pictures_on(key).size == 1 and club.tracks_on(key) == club.tracks_on(sheet)
-  expect beginner.spots_on(key) == spots and beginner.names_on(key) == beginner.names_on(sheet)
-  expect beginner.table_on(key) == rows
-
-  answer = rows.first_where(row => row.is_ticked) else panic("no row is ticked")
-  shown = rows.filter(row => row.columns == answer.columns)
-  expect key.marks.count(mark => mark.shape is :line(..)) == 16  // Eight are guides.
-  expect labels_on(key).size == shown.sum(row => row.lengths().size)
-  for row in shown {
-    for column, spot in row.spots(spots) { check_arrow(key, row, spot, row.cells[column]) }
-  }
-
-  check_finding(key)
-  areas = labels_on(key).map(label => label.area) + beginner.names_on(key).map(name => name.1)
-  for dot in areas.flat_map(geometry.dots_in) { expect areas.count(area => area.has(dot)) <= 1 }
-}
-
-// Holds what the key says of its red arrows against those arrows.
-fn check_finding(key: Page) {
-  red = labels_on(key).filter(label => label.color == "#c2312d")
-  lengths = red.filter_map(label => label.text.to_int())
-  finding = paper.texts_on(key)[1].cut_text("Behind it, ").1
-  if lengths.any(short => lengths.any(long => long - short >= 10)) {
-    expect finding == "the lengths disagree."
-  } else {
-    expect finding == "a ruler misses." and key.marks.any(mark => mark.is_dashed)
-  }
-}
-
-// The area leaves out a label's round corners, which are only air. With its outline, the label is
-// everything within `radius` of its spine.
-data Label { text: Text, color: Text, area: Area, spine: List<Dot>, radius: F64 }
-
-fn Label.gap_to(self, dot: Dot) -> F64 { distance_to_trail(dot, @spine) - @radius }
-
-fn labels_on(key: Page) -> List<Label> {
-  (picture, words) = (club.pictures_on(key)[0], paper.words_on(key))
-  key.marks.filter_map(mark => {
-    :box(box) = mark.shape else return none
-    if not picture.area.has(box.corner) or not 3.0 < box.width < 10.0 { return none }
-
-    text = words.first_where(each => box.has(each.at))?.text else panic("a label is empty")
-    corner = picture.locate(Dot { x: box.corner.x + 0.4, y: box.corner.y + 0.5 })
-    area = Area { corner, width: box.width - 0.8, height: box.height - 1.0 }
-    (middle, slide) = (geometry.middle_of(area), (box.width - box.height) / 2.0)
-    spine = [-slide, slide].map(shift => Dot { ..middle, x: middle.x + shift })
-    Label { text, color: mark.stroke, area, spine, radius: (box.height + mark.stroke_width) / 2.0 }
-  })
-}
-
-fn check_arrow(key: Page, row: Row, spot: Spot, cell: Str) {
-  picture = club.pictures_on(key)[0]
-  color = if row.is_ticked { "#14784a" } else { "#c2312d" }
-  arrow = key.marks.first_where(mark => {
-    mark.stroke == color
-      and mark.shape is :line(start, _)
-      and distance(picture.locate(start), spot.at) < 0.002
-  }) else panic("{spot.name} has no arrow")
-
-  :line(from, to) = arrow.shape else panic("an arrow is a line")
-  (length, tip) = (distance(from, to), picture.locate(to))
-  expect distance(spot.along(row.mark, length), tip) < 0.05 and picture.area.has(to)
-  expect key.marks.any(mark => key_reader.is_arrowhead(mark, from, to))
-  expect arrow.is_dashed == (cell == "miss")
-
-  measured = spot.measure(row.mark, club.tracks_on(key).front_and_rear(row.guess).0) else return
-  expect length.is_near(measured, 0.05)
-  expect labels_on(key).any(label => {
-    label.text == cell
-      and label.color == color
-      and distance_to_trail(geometry.middle_of(label.area), [spot.at, tip]) < 5.01
-  })
+test "key 241342 says that a ruler misses, since its red lengths agree" {
+  (_, key) = guided_pages(241_342)
+  rows = beginner.table_on(key)
+  expect rows.any(row => row.cells == ["miss", "12", "11", "12"])
+  expect paper.texts_on(key)[1].ends_with("bicycle’s length. Behind it, a ruler misses.")
 }

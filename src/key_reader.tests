@@ -80,3 +80,25 @@ pub fn is_arrowhead(mark: Mark, from: Dot, to: Dot) -> Bool {
     and corners.count(corner => corner == to) == 1
     and corners.all(corner => distance(from, corner) <= distance(from, to))
 }
+
+// The area leaves out a label's round corners, which are only air. With its outline, the label is
+// everything within `radius` of its spine.
+pub data Label { text: Text, color: Text, area: Area, spine: List<Dot>, radius: F64 }
+
+pub fn Label.gap_to(self, dot: Dot) -> F64 { geometry.distance_to_trail(dot, @spine) - @radius }
+
+// Returns the labels in the large picture.
+pub fn labels_on(key: Page) -> List<Label> {
+  (picture, words) = (club.pictures_on(key)[0], words_on(key))
+  key.marks.filter_map(mark => {
+    :box(box) = mark.shape else return none
+    if not picture.area.has(box.corner) or not 3.0 < box.width < 10.0 { return none }
+
+    text = words.first_where(each => box.has(each.at))?.text else panic("a label is empty")
+    corner = picture.locate(Dot { x: box.corner.x + 0.4, y: box.corner.y + 0.5 })
+    area = Area { corner, width: box.width - 0.8, height: box.height - 1.0 }
+    (middle, slide) = (geometry.middle_of(area), (box.width - box.height) / 2.0)
+    spine = [-slide, slide].map(shift => Dot { ..middle, x: middle.x + shift })
+    Label { text, color: mark.stroke, area, spine, radius: (box.height + mark.stroke_width) / 2.0 }
+  })
+}
