@@ -106,6 +106,16 @@ test "a miss behind a rear spot is a dashed arrow" {
   check_key(sheet, key)
 }
 
+test "key 39 has a miss at B1, whose arrow has no label" {
+  (_, key) = guided_pages(39)
+  row = beginner.table_on(key)[1]
+  expect row.guess == Guess { front: "A", direction: "right to left" }
+  expect row.cells == ["miss", "17", "35", "8"]
+
+  red = labels_on(key).filter(label => label.color == "#c2312d")
+  expect red.map(label => label.text) == ["17", "35", "8"]
+}
+
 test "a 12 mm arrow with a ring at its middle isn't taken for a guide" {
   (sheet, key) = guided_pages(869)
   check_key(sheet, key)

@@ -140,7 +140,7 @@ test "an example that's one of the set's own puzzles is refused, at any level" w
   set_time_limit(120s)
 
   // Set 7 is 7, 8, 12, 13, 9 and 10.
-  (example, next) = each((7, 11), (10, 11), (12, 14))
+  (example, next) = each((7, 11), (8, 11), (10, 11), (12, 14))
   with_tool(() => {
     expect run_command("set 7 --example {example} -o old.svg") == CommandResult {
       exit_code: 1,
@@ -149,6 +149,15 @@ test "an example that's one of the set's own puzzles is refused, at any level" w
 
     expect read_file("old.svg") == "an older page"
     expect run_command("set 7 --example {next}").exit_code == 0
+  })
+}
+
+test "a number that a set skips can be its example" with scenarios {
+  set_time_limit(120s)
+  with_tool(() => {
+    pages = pages_in(run_command("set 7 --example 11").stdout).map(texts_in)
+    expect pages[0][2] == "Key to puzzle 11" and pages[0].has("The readings")
+    expect pages[1..].map(page => page[2]) == [7, 8, 12, 13, 9, 10].map(number => "Puzzle {number}")
   })
 }
 
@@ -185,6 +194,7 @@ test "a bad option, or one on the wrong command, is named, and nothing is saved"
     ("answers 7 --example 1", "example"),
     ("puzzle 7 --example 1", "example"),
     ("key 7 --guided --example 1", "example"),
+    ("key", "NUMBER"),
   )
 
   with_tool(() => {

@@ -18,12 +18,13 @@ test "set 0 has six of each" {
 }
 
 test "a puzzle with no spots joins the plain ones, while there's still room for guided ones" {
-  expect numbers(679, 1)[1] == [679]
+  expect numbers(679, 1) == [[680], [679], [683]]
 }
 
 test "a set goes on from the largest number to 0" {
   chosen = numbers(Int.max_value(), 2).flat_map(level => level)
   expect chosen.has(Int.max_value()) and chosen.has(0) and chosen.has(1)
+  expect numbers(Int.max_value(), 1) == [[Int.max_value()], [1], [0]]
 }
 
 fn has_loop(solved: Puzzle) -> Bool {
