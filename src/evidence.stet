@@ -1,4 +1,5 @@
 // Chooses the few measured lines that the key draws for each of the four choices.
+import ./reading
 import ./ride { Point }
 import ./ruler { Choice, Ruler, Tracks }
 import ./trail { Trail }
@@ -41,12 +42,7 @@ const shallowest_crossing = 15.0
 // A line that "misses" stays this many millimeters from the trail, so it doesn't seem to touch.
 const narrowest_miss = 3.0
 
-// A line that meets the trail stays just off its paint, until it's `final_approach` from its end.
-pub const narrowest_pass = trail.paint_width / 2.0 + 0.05
-pub const final_approach = 5.0
-
 const fewest_lines = 4
-const least_spread = 10
 
 pub fn Line.end(self) -> Point { @ruler.mark(@length) }
 
@@ -166,16 +162,14 @@ fn Search.allows(self, line: Line, front: Trail) -> Bool {
   not @avoids_paint or line.is_off_paint(front)
 }
 
-// A line with no reading is said never to meet the trail, so it's followed right across the
-// picture.
+// A line with a reading is held to the same rule as a guided sheet's rulers. One with none is said
+// never to meet the trail, so it's followed right across the picture.
 fn Line.is_off_paint(self, front: Trail) -> Bool {
-  (reach, gap) = if @reading is none {
-    (trail.picture_width.hypot(trail.picture_height), narrowest_miss)
+  if @reading is none {
+    @ruler.keeps_off(front, trail.picture_width.hypot(trail.picture_height), narrowest_miss)
   } else {
-    (@length - final_approach, narrowest_pass)
+    reading.has_clear_approach(@ruler, front, @length)
   }
-
-  @ruler.keeps_off(front, reach, gap)
 }
 
 // Whether these lines alone would convince a reader of the answer.
@@ -192,10 +186,10 @@ pub fn Evidence.settles(self, tracks: Tracks, answer: Choice, wheelbase: Int) ->
   (front, rear) = (tracks.trail(answer.front), tracks.trail(answer.front.other()))
   @right.size >= fewest_lines
     and @right.all(line => line.reading == wheelbase)
-    and are_unequal(@reversed)
-    and rule_out(@reversed, front)
-    and rule_out(@swapped, rear)
-    and rule_out(@swapped_and_reversed, rear)
+    and ruler.has_spread(readings_of(@reversed))
+    and ruler.rule_out(rulers_of(@reversed), readings_of(@reversed), front)
+    and ruler.rule_out(rulers_of(@swapped), readings_of(@swapped), rear)
+    and ruler.rule_out(rulers_of(@swapped_and_reversed), readings_of(@swapped_and_reversed), rear)
 }
 
 pub spec fn differ_by_10(lines: [Line]) -> Bool {
@@ -213,17 +207,9 @@ pub spec fn refutes(lines: [Line], front: Trail) -> Bool {
   }
 }
 
-fn are_unequal(lines: [Line]) -> Bool {
-  lines.any(short => lines.any(long => {
-    short.reading is some(low) and long.reading is some(high) and high - low >= least_spread
-  }))
-}
+fn rulers_of(lines: [Line]) -> List<Ruler> { lines.map(line => line.ruler) }
 
-// The lines have to look wrong, and their rulers have to fail even where they go on past the lines.
-fn rule_out(lines: [Line], front: Trail) -> Bool {
-  (are_unequal(lines) or lines.any(line => line.reading is none))
-    and ruler.fails_clearly(lines.map(line => line.ruler), front)
-}
+fn readings_of(lines: [Line]) -> List<Int?> { lines.map(line => line.reading) }
 
 fn legible_lines(
   tracks: Tracks,

@@ -6,7 +6,6 @@ import ./guided_drawing
 import ./key_sheet { Behind, Verdict }
 import ./layout { Arrow }
 import ./ruler { Choice }
-import ./spots
 
 pub fn draw(made: Guided, set_note: Str = "") -> Html uses nothing {
   // A row has the readings at the sheet's spots. Only the answer's is ticked, and only it has four
@@ -53,7 +52,7 @@ pub fn draw(made: Guided, set_note: Str = "") -> Html uses nothing {
 
   rear_wheel = "Each spot on trail {solved.answer.front.other().text} is the rear wheel."
   red_row = made.markings.spots.row(solved.tracks, solved.answer.reversed())
-  behind: Behind = if spots.has_spread(red_row) { :unequal } else { :miss }
+  behind: Behind = if ruler.has_spread(red_row) { :unequal } else { :miss }
   key_sheet.page(solved, rear_wheel, behind, set_note, body)
 }
 

@@ -1,6 +1,7 @@
 // What a beginner reads on a ruler at a guided sheet's spot, and whether that's hard to get wrong.
+//
+// These rules decide which spots are accepted, so changing one can move a number's spots.
 import vectors { vec2 }
-import ./evidence { final_approach, narrowest_pass }
 import ./ruler { Ruler }
 import ./trail { Trail }
 
@@ -16,6 +17,10 @@ const rounding_margin = 0.1
 // stricter, so that the rule still holds once the page's numbers are rounded.
 const widest_turn = 2.02
 const largest_shift = 2.98
+
+// A ruler that meets the trail stays just off its paint, until it's `final_approach` from there.
+const narrowest_pass = trail.paint_width / 2.0 + 0.05
+const final_approach = 5.0
 
 // A miss clears the paint by this much more than a pass, for the square corners at a trail's ends.
 const corner_margin = 0.3
@@ -55,7 +60,12 @@ fn is_easy_meeting(along: Ruler, other: Trail, length: F64) -> Bool {
   farthest = min(length + largest_shift, longest - rounding_margin)
   turned_lengths(along, other.around(along.mark(length), 6)).all(turned => turned <= farthest)
     and turned_lengths(along, other).all(turned => turned >= length - largest_shift)
-    and along.keeps_off(other, length - final_approach, narrowest_pass)
+    and has_clear_approach(along, other, length)
+}
+
+// Whether a ruler that meets the trail at this length keeps off its paint on the way.
+pub fn has_clear_approach(along: Ruler, other: Trail, length: F64) -> Bool {
+  along.keeps_off(other, length - final_approach, narrowest_pass)
 }
 
 // Returns the lengths at the widest turn each way, and to each of the trail's points in between.

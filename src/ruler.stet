@@ -13,6 +13,9 @@ pub const ruler_length = 100
 const touching = 10
 const clear_miss = 550
 
+// Two readings that are this many millimeters apart are plainly unequal.
+const least_spread = 10
+
 pub table Letter | text: Str {
   a              | "A"
   b              | "B"
@@ -131,6 +134,24 @@ pub fn fails_clearly(rulers: [Ruler], front: Trail) -> Bool {
   }
 
   true
+}
+
+// Whether a few rulers, which have these readings, show a reader that their choice is wrong. The
+// readings have to look wrong, and the rulers have to fail even where they go on past them.
+pub fn rule_out(rulers: [Ruler], readings: [Int?], front: Trail) -> Bool {
+  looks_wrong(readings) and fails_clearly(rulers, front)
+}
+
+// A reading of none is a miss.
+fn looks_wrong(readings: [Int?]) -> Bool {
+  readings.any(reading => reading is none) or has_spread(readings)
+}
+
+// Whether two of the readings are plainly unequal.
+pub fn has_spread(readings: [Int?]) -> Bool {
+  readings.any(short => readings.any(long => {
+    short is some(low) and long is some(high) and high - low >= least_spread
+  }))
 }
 
 // Whether the answer passes the ruler test with this length, and the other three fail it clearly.

@@ -83,3 +83,8 @@ test "rulers fail clearly only when no length is near all of their readings" {
   expect not fails_clearly([reading(20.0), reading(38.0)], level(40.0))  // 29 misses by 5.4 mm.
   expect fails_clearly([reading(20.0), reading(39.0)], level(40.0))
 }
+
+test "a row looks wrong if it has a miss, or two readings 10 mm apart" {
+  expect looks_wrong([29, 29, none, 29]) and looks_wrong([25, 30, 20, 25])
+  expect not looks_wrong([29, 29, 29, 29]) and not looks_wrong([25, 29, 20, 25])
+}

@@ -11,8 +11,6 @@ const gap_to_spot = 15.01
 const gap_to_trail = 3.01
 const gap_to_edge = 8.01
 
-const least_spread = 10
-
 // Which of each trail's points are spots, in order along it from the left edge.
 pub data Spots { a: List<Int>, b: List<Int> }
 
@@ -43,7 +41,10 @@ pub fn Spots.settle(self, tracks: Tracks, answer: Choice, wheelbase: Int) -> Boo
 
   @a.size == per_trail
     and @b.size == per_trail
-    and ruler.choices.all(choice => choice == answer or @rule_out(tracks, choice))
+    and ruler.choices.all(choice => {
+      choice == answer
+        or ruler.rule_out(@rulers(tracks, choice), @row(tracks, choice), tracks.trail(choice.front))
+    })
     and @row(tracks, answer).all(length => length == wheelbase)
     and @a.all(at => is_usable(tracks, :a, at))
     and @b.all(at => is_usable(tracks, :b, at))
@@ -69,20 +70,6 @@ spec fn has_miss_or_spread(row: [Int?]) -> Bool {
       short is some(low) and long is some(high) and high - low >= 10
     }
   }
-}
-
-fn Spots.rule_out(self, tracks: Tracks, choice: Choice) -> Bool {
-  looks_wrong(@row(tracks, choice))
-    and ruler.fails_clearly(@rulers(tracks, choice), tracks.trail(choice.front))
-}
-
-fn looks_wrong(row: [Int?]) -> Bool { row.any(length => length is none) or has_spread(row) }
-
-// Whether two of a row's lengths are plainly unequal.
-pub fn has_spread(row: [Int?]) -> Bool {
-  row.any(short => row.any(long => {
-    short is some(low) and long is some(high) and high - low >= least_spread
-  }))
 }
 
 fn Spots.are_spaced(self, tracks: Tracks) -> Bool {

@@ -7,11 +7,6 @@ fn first_spots(made: Puzzle) -> Spots {
     else panic("puzzle {made.number} has no spots")
 }
 
-test "a row looks wrong if it has a miss, or two readings 10 mm apart" {
-  expect looks_wrong([29, 29, none, 29]) and looks_wrong([25, 30, 20, 25])
-  expect not looks_wrong([29, 29, 29, 29]) and not looks_wrong([25, 29, 20, 25])
-}
-
 test "spots settle a puzzle only for its own answer and length" {
   made = puzzle.make(each(2, 7))
   found = first_spots(made)
