@@ -1,12 +1,8 @@
 // Chooses the few measured lines that the key draws for each of the four choices.
 import ./reading
 import ./ride { Point }
-import ./ruler { Choice, Ruler, Tracks }
+import ./ruler { Choice, Line, Ruler, Tracks }
 import ./trail { Trail }
-
-// A line from one trail to the first place where it meets the other. If it never does, it has no
-// reading, and is drawn `missing_length` long.
-pub data Line { ruler: Ruler, length: F64, reading: Int? }
 
 // The lines for the answer, and for the choices that differ from it in direction, in the front
 // trail, and in both. Those in `right` and `reversed` start at the same places, back to back.
@@ -34,6 +30,8 @@ const widest_spacing = 12
 const usual_search = Search { first: 0, spacing: 3, avoids_paint: false }
 
 const longest_line = 70.0
+
+// A line that never meets the trail is drawn this long.
 pub const missing_length = 45.0
 
 // At fewer degrees than this, it's hard to see just where a line meets a trail.
@@ -43,8 +41,6 @@ const shallowest_crossing = 15.0
 const narrowest_miss = 3.0
 
 const fewest_lines = 4
-
-pub fn Line.end(self) -> Point { @ruler.mark(@length) }
 
 // Whether each line was measured along one of this choice's rulers, to this choice's front trail.
 pub spec fn are_measured_for(lines: [Line], tracks: Tracks, choice: Choice) -> Bool {
@@ -154,21 +150,21 @@ fn Evidence.with_lines_of(self, other: Evidence, picture: Picture) -> Evidence {
 
 fn Evidence.count_on_paint(self, tracks: Tracks, answer: Choice) -> Int {
   (front, rear) = (tracks.trail(answer.front), tracks.trail(answer.front.other()))
-  (@right + @reversed).count(line => not line.is_off_paint(front))
-    + (@swapped + @swapped_and_reversed).count(line => not line.is_off_paint(rear))
+  (@right + @reversed).count(line => not is_off_paint(line, front))
+    + (@swapped + @swapped_and_reversed).count(line => not is_off_paint(line, rear))
 }
 
 fn Search.allows(self, line: Line, front: Trail) -> Bool {
-  not @avoids_paint or line.is_off_paint(front)
+  not @avoids_paint or is_off_paint(line, front)
 }
 
 // A line with a reading is held to the same rule as a guided sheet's rulers. One with none is said
 // never to meet the trail, so it's followed right across the picture.
-fn Line.is_off_paint(self, front: Trail) -> Bool {
-  if @reading is none {
-    @ruler.keeps_off(front, trail.picture_width.hypot(trail.picture_height), narrowest_miss)
+fn is_off_paint(line: Line, front: Trail) -> Bool {
+  if line.reading is none {
+    line.ruler.keeps_off(front, trail.picture_width.hypot(trail.picture_height), narrowest_miss)
   } else {
-    reading.has_clear_approach(@ruler, front, @length)
+    reading.has_clear_approach(line.ruler, front, line.length)
   }
 }
 

@@ -3,9 +3,10 @@ import markup
 import vectors { vec2 }
 import ./drawing { mm }
 import ./guided { Markings }
-import ./layout { Name, guide_reach }
+import ./ink { guide_reach }
 import ./ride { Point }
 import ./ruler { Choice, Direction, Letter, Ruler, Tracks }
+import ./sheet_layout { Name }
 import ./spots
 
 const cells_left = 48.0
@@ -14,7 +15,7 @@ const cell_height = 8.0
 const tick_box_left = 96.5
 
 pub fn picture(tracks: Tracks, markings: Markings) -> Html {
-  guides = markings.spots.guides(tracks, :a) + markings.spots.guides(tracks, :b)
+  guides = markings.spots.all_guides(tracks)
   """
     {drawing.picture(tracks)}
     {drawing.letters(tracks)}{guides.map(guide)}{markings.names.map(name)}

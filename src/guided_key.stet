@@ -3,9 +3,9 @@ import markup
 import ./drawing { mm }
 import ./guided { Guided }
 import ./guided_drawing
+import ./key_layout { Arrow }
 import ./key_sheet { Behind, Verdict }
-import ./layout { Arrow }
-import ./ruler { Choice }
+import ./ruler { Choice, Direction }
 
 pub fn draw(made: Guided, set_note: Str = "") -> Html uses nothing {
   // A row has the readings at the sheet's spots. Only the answer's is ticked, and only it has four
@@ -42,8 +42,8 @@ pub fn draw(made: Guided, set_note: Str = "") -> Html uses nothing {
   body: Html = """
     <g transform="translate({mm(drawing.picture_left)} {mm(drawing.picture_top)})">
     {guided_drawing.picture(solved.tracks, made.markings)}
-    <g id="reversed">{arrows(made.arrows.reversed, :failed)}</g>
-    <g id="right">{arrows(made.arrows.right, :passed)}</g>
+    <g id="reversed">{arrows(made.arrows, solved.answer.direction.opposite(), :failed)}</g>
+    <g id="right">{arrows(made.arrows, solved.answer.direction, :passed)}</g>
     </g>
     <g transform="translate(14.5 153)">{explanation(solved.answer)}</g>
     <g transform="translate(164 153)"><text font-size="4.2" font-weight="bold">The readings</text>
@@ -56,8 +56,10 @@ pub fn draw(made: Guided, set_note: Str = "") -> Html uses nothing {
   key_sheet.page(solved, rear_wheel, behind, set_note, body)
 }
 
-fn arrows(placed: [Arrow], verdict: Verdict) -> List<Html> {
-  placed.map(arrow => key_sheet.arrow(arrow.line, verdict, 1.0, arrow.label_center))
+fn arrows(placed: [Arrow], direction: Direction, verdict: Verdict) -> List<Html> {
+  placed
+    .filter(arrow => arrow.direction == direction)
+    .map(arrow => key_sheet.arrow(arrow.line, verdict, 1.0, arrow.label_center))
 }
 
 fn explanation(answer: Choice) -> Html {

@@ -1,10 +1,10 @@
 // The answer key. Its large picture is the same size as the puzzle's, so a ruler can check it.
 import markup
 import ./drawing { mm }
-import ./evidence { Line }
+import ./evidence
 import ./puzzle { Puzzle }
 import ./ride { Point }
-import ./ruler { Choice, Tracks }
+import ./ruler { Choice, Line, Tracks }
 
 // A passing line has a solid label and a failing one a hollow label, to tell them apart in gray.
 pub table Verdict | color: Str | label_fill: Str | label_ink: Str {
@@ -87,7 +87,7 @@ fn measured_line(line: Line, verdict: Verdict, size: F64) -> Html {
 
 // Draws a dot on the rear trail, and an arrow from it that's labeled with its reading. A white
 // border keeps the arrow visible where it runs along the paint.
-pub fn arrow(line: Line, verdict: Verdict, size: F64, label_center: Point) -> Html {
+pub fn arrow(line: Line, verdict: Verdict, size: F64, label_center: Point?) -> Html {
   (from, end) = (line.ruler.from, line.end())
   neck = line.ruler.mark(line.length - 2.4 * size)
   barb = line.ruler.toward.perpendicular() * (0.9 * size)
@@ -103,8 +103,8 @@ pub fn arrow(line: Line, verdict: Verdict, size: F64, label_center: Point) -> Ht
     """
 }
 
-fn label(line: Line, verdict: Verdict, size: F64, center: Point) -> Html {
-  reading = line.reading else return ""
+fn label(line: Line, verdict: Verdict, size: F64, place: Point?) -> Html {
+  (some(reading), some(center)) = (line.reading, place) else return ""
   """
     <g transform="translate({mm(center.x)} {mm(center.y)}) scale({mm(size)})"><rect x="-2.9" y="-2" width="5.8" height="4" rx="2" fill="{verdict.label_fill}" stroke="{verdict.color}" stroke-width="0.3"/><text y="1.15" font-size="3.2" font-weight="bold" text-anchor="middle" fill="{verdict.label_ink}">{reading}</text></g>
     """

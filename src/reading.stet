@@ -2,7 +2,7 @@
 //
 // These rules decide which spots are accepted, so changing one can move a number's spots.
 import vectors { vec2 }
-import ./ruler { Ruler }
+import ./ruler { Line, Ruler }
 import ./trail { Trail }
 
 const longest = F64(ruler.ruler_length)
@@ -37,8 +37,13 @@ pub fn of(along: Ruler, other: Trail) -> Int? {
   length.round().to_int() else panic("a length on the ruler is finite")
 }
 
+// Returns the line that a pencil would leave. For a miss, it runs the ruler's whole length.
+pub fn line(along: Ruler, other: Trail) -> Line {
+  Line { ruler: along, length: min(length_to(along, other), longest), reading: of(along, other) }
+}
+
 // This is infinite if the ruler never meets the trail.
-pub fn length_to(along: Ruler, other: Trail) -> F64 {
+fn length_to(along: Ruler, other: Trail) -> F64 {
   other.first_crossing(along.from, along.toward)?.distance else F64.infinity()
 }
 

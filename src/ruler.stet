@@ -89,6 +89,12 @@ pub fn Ruler.keeps_off(self, other: Trail, reach: F64, gap: F64) -> Bool {
     and other.points.all(point => trail.distance_to_segment(point, @from, to) >= gap)
 }
 
+// A line along a ruler, to the first place where it meets the other trail. A miss has no reading,
+// and its length is just how far it's drawn.
+pub data Line { ruler: Ruler, length: F64, reading: Int? }
+
+pub fn Line.end(self) -> Point { @ruler.mark(@length) }
+
 // Lays a ruler at every inner point of the trail that the choice gives to the rear wheel.
 pub fn Tracks.rulers(self, choice: Choice) -> List<Ruler> {
   spec other = if choice.front is :a { @b } else { @a }

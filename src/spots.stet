@@ -1,7 +1,7 @@
 // The eight places where a guided sheet has the club lay its ruler, and the rules that they meet.
 import ./reading
 import ./ride { Point }
-import ./ruler { Choice, Letter, Ruler, Tracks }
+import ./ruler { Choice, Letter, Line, Ruler, Tracks }
 import ./trail
 
 pub const per_trail = 4
@@ -28,6 +28,15 @@ pub fn Spots.rulers(self, tracks: Tracks, choice: Choice) -> List<Ruler> {
 // Returns the rulers at a trail's spots that point from left to right.
 pub fn Spots.guides(self, tracks: Tracks, letter: Letter) -> List<Ruler> {
   @rulers(tracks, Choice { front: letter.other(), direction: :rightward })
+}
+
+pub fn Spots.all_guides(self, tracks: Tracks) -> List<Ruler> {
+  @guides(tracks, :a) + @guides(tracks, :b)
+}
+
+// Returns the lines that a pencil would leave along a choice's four rulers.
+pub fn Spots.lines(self, tracks: Tracks, choice: Choice) -> List<Line> {
+  @rulers(tracks, choice).map(along => reading.line(along, tracks.trail(choice.front)))
 }
 
 // Returns the readings for a choice's row of the table. None is a miss.
