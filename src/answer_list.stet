@@ -1,6 +1,7 @@
 // The first page of the leader's file, which lists a set's answers.
 import markup
 import ./drawing { mm }
+import ./page
 import ./puzzle { Number }
 import ./puzzle_set { Entry }
 
@@ -19,12 +20,12 @@ table Column | heading: Str | left: F64 {
 pub fn draw(start: Number, entries: [Entry]) -> Html uses nothing {
   rows = List.filled_by(entries.size, i => row(i + 1, column => cell(column, i + 1, entries[i])))
   body: Html = """
-    <g transform="translate(14.5 36)" font-size="4.2">
+    <g transform="translate({mm(page.left_margin)} 36)" font-size="4.2">
     <g font-weight="bold">{row(0, column => column.heading)}</g>
     {rows}</g>
     """
 
-  drawing.page(
+  page.frame(
     "Answers",
     "This list is for the leader. The keys follow it, in the same order as the sheets.",
     "Set {start}",

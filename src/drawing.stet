@@ -4,17 +4,6 @@ import ./ride { Point }
 import ./ruler { Letter, Tracks }
 import ./trail { Trail, paint_width, picture_height, picture_width }
 
-// A landscape page of this size fits both A4 and US Letter without scaling.
-const page_width = 279
-const page_height = 210
-
-// The page has its own margins. If a browser added more, it would shrink the page, even at 100%.
-const print_style: Html = embed "print_style.html"
-
-// Where the picture's top left corner is on the page.
-pub const picture_left = 14.5
-pub const picture_top = 27.0
-
 const letter_radius = 2.8
 
 // One paint is dark and the other light, so that they and their mix still differ in gray.
@@ -34,28 +23,6 @@ pub fn mm(length: F64) -> Text {
 
   // Mirroring can leave a trail a hair outside the picture, and the sign would give that away.
   if digits == "-0.000" { "0" } else { digits.trim_end_chars("0").trim_suffix(".") }
-}
-
-// `set_note` gives the page's place in a set. It's empty for a page by itself.
-pub fn page(title: Str, subtitle: Str, corner_note: Str, set_note: Str, body: Html) -> Html {
-  """
-    <svg xmlns="http://www.w3.org/2000/svg" width="{page_width}mm" height="{page_height}mm" viewBox="0 0 {page_width} {page_height}" font-family="Helvetica, Arial, sans-serif" font-size="3.6" fill="#23262d">
-    <title>{title} ({corner_note})</title>
-    {print_style}<rect width="{page_width}" height="{page_height}" fill="#ffffff"/>
-    <text x="14.5" y="16" font-size="8" font-weight="bold">{title}</text>
-    <text x="14.5" y="23">{subtitle}</text>
-    <text x="264.5" y="16" font-size="4.2" text-anchor="end">{corner_note}</text>{note_above_corner(set_note)}
-    {body}
-    </svg>
-
-    """
-}
-
-fn note_above_corner(note: Str) -> Html {
-  if note.is_empty() { return "" }
-  """
-    <text x="264.5" y="11" font-size="3.2" text-anchor="end">{note}</text>
-    """
 }
 
 // Draws the trails with the picture's top left corner at the origin.

@@ -4,22 +4,20 @@ import vectors { vec2 }
 import ./drawing { mm }
 import ./guided { Markings }
 import ./ink { guide_reach }
+import ./page
 import ./ride { Point }
 import ./ruler { Choice, Direction, Letter, Ruler, Tracks }
 import ./sheet_layout { Name }
 import ./spots
 
+const table_left = 164.0
 const cells_left = 48.0
 const cell_width = 11.5
 const cell_height = 8.0
 const tick_box_left = 96.5
 
-pub fn picture(tracks: Tracks, markings: Markings) -> Html {
-  guides = markings.spots.all_guides(tracks)
-  """
-    {drawing.picture(tracks)}
-    {drawing.letters(tracks)}{guides.map(guide)}{markings.names.map(name)}
-    """
+pub fn guides_and_names(tracks: Tracks, markings: Markings) -> Html {
+  "{markings.spots.all_guides(tracks).map(guide)}{markings.names.map(name)}"
 }
 
 // A white border keeps the guide visible on the dark paint, and leaves some paint on each side.
@@ -54,10 +52,12 @@ fn name(placed: Name) -> Html {
     """
 }
 
-pub fn empty_table() -> Html {
-  """
-    {Letter.all.flat_map(column_names)}{ruler.choices.map(empty_row)}
-    """
+// Draws the table in its place on the page. A key fills in its rows and the bicycle's length.
+pub fn readings_table(heading: Str, filled_rows: [Html], length: Str) -> Html {
+  page.place(table_left, page.below_picture, """
+    <text font-size="4.2" font-weight="bold">{heading}</text>
+    {Letter.all.flat_map(column_names)}{ruler.choices.map(empty_row)}{filled_rows}<text y="48">The bicycle is {length} mm long.</text>
+    """)
 }
 
 // The two rows for a front trail share their spots, and so one line of names above them.

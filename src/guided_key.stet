@@ -4,7 +4,8 @@ import ./drawing { mm }
 import ./guided { Guided }
 import ./guided_drawing
 import ./key_layout { Arrow }
-import ./key_sheet { Behind, Verdict }
+import ./key_sheet { Verdict }
+import ./page { Behind, below_picture, left_margin }
 import ./ruler { Choice, Direction }
 
 pub fn draw(made: Guided, set_note: Str = "") -> Html uses nothing {
@@ -20,7 +21,7 @@ pub fn draw(made: Guided, set_note: Str = "") -> Html uses nothing {
 
   // It says that the lengths behind the rear wheel disagree if two of them are 10 mm apart.
   // Otherwise it says that a ruler misses, and one does.
-  claim before key_sheet.page(_, _, behind, _, _) {
+  claim before page.key(_, _, behind, _, _) {
     spec row = made.markings.spots.row(made.solved.tracks, made.solved.answer.reversed())
     (behind is :unequal) == (any short in row {
       any long in row {
@@ -39,21 +40,22 @@ pub fn draw(made: Guided, set_note: Str = "") -> Html uses nothing {
     rows.push(filled_row(choice, made.markings.spots.row(solved.tracks, choice), verdict))
   }
 
+  markings = guided_drawing.guides_and_names(solved.tracks, made.markings)
+  layers = key_sheet.arrow_layers(
+    right: arrows(made.arrows, solved.answer.direction, :passed),
+    reversed: arrows(made.arrows, solved.answer.direction.opposite(), :failed),
+  )
+
   body: Html = """
-    <g transform="translate({mm(drawing.picture_left)} {mm(drawing.picture_top)})">
-    {guided_drawing.picture(solved.tracks, made.markings)}
-    <g id="reversed">{arrows(made.arrows, solved.answer.direction.opposite(), :failed)}</g>
-    <g id="right">{arrows(made.arrows, solved.answer.direction, :passed)}</g>
-    </g>
-    <g transform="translate(14.5 153)">{explanation(solved.answer)}</g>
-    <g transform="translate(164 153)"><text font-size="4.2" font-weight="bold">The readings</text>
-    {guided_drawing.empty_table()}{rows}<text y="48">The bicycle is {solved.wheelbase} mm long.</text></g>
+    {page.large_picture(solved.tracks, "{markings}{layers}")}
+    {page.place(left_margin, below_picture, explanation(solved.answer))}
+    {guided_drawing.readings_table("The readings", rows, "{solved.wheelbase}")}
     """
 
   rear_wheel = "Each spot on trail {solved.answer.front.other().text} is the rear wheel."
   red_row = made.markings.spots.row(solved.tracks, solved.answer.reversed())
   behind: Behind = if ruler.has_spread(red_row) { :unequal } else { :miss }
-  key_sheet.page(solved, rear_wheel, behind, set_note, body)
+  page.key(solved, rear_wheel, behind, set_note, body)
 }
 
 fn arrows(placed: [Arrow], direction: Direction, verdict: Verdict) -> List<Html> {

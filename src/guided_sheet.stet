@@ -1,9 +1,9 @@
 // The sheet that a beginner gets. It's drawn from the trails and the spots alone, so it can't show
 // the answer.
 import markup
-import ./drawing { mm }
 import ./guided { Markings }
 import ./guided_drawing
+import ./page { below_picture, left_margin }
 import ./puzzle { Number }
 import ./puzzle_sheet
 import ./ruler { Tracks }
@@ -11,15 +11,13 @@ import ./ruler { Tracks }
 pub fn draw(number: Number, tracks: Tracks, markings: Markings, set_note: Str = "") -> Html
     uses nothing {
   body: Html = """
-    <g transform="translate({mm(drawing.picture_left)} {mm(drawing.picture_top)})">
-    {guided_drawing.picture(tracks, markings)}</g>
-    <g transform="translate(14.5 153)">{puzzle_sheet.diagram}</g>
-    <g transform="translate(63 153)">{instructions()}</g>
-    <g transform="translate(164 153)"><text font-size="4.2" font-weight="bold">Your readings</text>
-    {guided_drawing.empty_table()}<text y="48">The bicycle is ________ mm long.</text></g>
+    {page.large_picture(tracks, guided_drawing.guides_and_names(tracks, markings))}
+    {page.place(left_margin, below_picture, puzzle_sheet.diagram)}
+    {page.place(63.0, below_picture, instructions())}
+    {guided_drawing.readings_table("Your readings", filled_rows: [], length: "________")}
     """
 
-  puzzle_sheet.page(number, set_note, body)
+  page.sheet(number, set_note, body)
 }
 
 fn instructions() -> Html {

@@ -2,6 +2,7 @@
 import markup
 import ./drawing { mm }
 import ./evidence
+import ./page { left_margin, right_margin }
 import ./puzzle { Puzzle }
 import ./ride { Point }
 import ./ruler { Choice, Line, Tracks }
@@ -12,12 +13,7 @@ pub table Verdict | color: Str | label_fill: Str | label_ink: Str {
   failed          | "#c2312d"  | "#ffffff"       | "#c2312d"
 }
 
-// What a key says of its red arrows.
-pub table Behind | text: Str {
-  unequal        | "the lengths disagree"
-  miss           | "a ruler misses"
-}
-
+const panels_top = 152.0
 const small_scale = 0.32
 
 // Marks are drawn this much larger in a small picture, so that they can still be read.
@@ -46,39 +42,37 @@ pub fn draw(solved: Puzzle, set_note: Str = "") -> Html uses nothing {
   }
 
   // It says that the lengths behind the rear wheel disagree, and they do.
-  claim before page(_, _, behind, _, _) {
+  claim before page.key(_, _, behind, _, _) {
     behind is :unequal and evidence.differ_by_10(solved.evidence.reversed)
   }
 
   (answer, lines) = (solved.answer, solved.evidence)
+  arrows = arrow_layers(
+    right: lines.right.map(line => measured_line(line, :passed, 1.0)),
+    reversed: lines.reversed.map(line => measured_line(line, :failed, 1.0)),
+  )
+
   body: Html = """
-    <g transform="translate({mm(drawing.picture_left)} {mm(drawing.picture_top)})">
-    {drawing.picture(solved.tracks)}
-    {drawing.letters(solved.tracks)}
-    <g id="reversed">{lines.reversed.map(line => measured_line(line, :failed, 1.0))}</g>
-    <g id="right">{lines.right.map(line => measured_line(line, :passed, 1.0))}</g>
-    </g>
-    <g transform="translate(14.5 152)">{bar_chart(answer, lines.right, :passed)}</g>
-    <g transform="translate(57 152)">{bar_chart(answer.reversed(), lines.reversed, :failed)}</g>
-    <g transform="translate(100.5 152)">{small_picture(solved.tracks, answer.swapped(), lines.swapped)}</g>
-    <g transform="translate(184.5 152)">{small_picture(solved.tracks, answer.swapped().reversed(), lines.swapped_and_reversed)}</g>
-    <text x="264.5" y="202" font-size="2.8" text-anchor="end">Lengths are to the middle of the paint. The small pictures are reduced. Their numbers are millimeters on the puzzle.</text>
+    {page.large_picture(solved.tracks, arrows)}
+    {page.place(left_margin, panels_top, bar_chart(answer, lines.right, :passed))}
+    {page.place(57.0, panels_top, bar_chart(answer.reversed(), lines.reversed, :failed))}
+    {page.place(100.5, panels_top, small_picture(solved.tracks, answer.swapped(), lines.swapped))}
+    {page.place(184.5, panels_top, small_picture(solved.tracks, answer.swapped().reversed(), lines.swapped_and_reversed))}
+    <text x="{mm(right_margin)}" y="202" font-size="2.8" text-anchor="end">Lengths are to the middle of the paint. The small pictures are reduced. Their numbers are millimeters on the puzzle.</text>
     """
 
   rear_wheel = "Each dot is the rear wheel on trail {answer.front.other().text}."
-  page(solved, rear_wheel, :unequal, set_note, body)
+  page.key(solved, rear_wheel, :unequal, set_note, body)
 }
 
-// The subtitle begins with `rear_wheel`, a sentence that says where the picture shows that wheel.
-pub fn page(solved: Puzzle, rear_wheel: Str, behind: Behind, set_note: Str, body: Html) -> Html {
-  answer = solved.answer
-  drawing.page(
-    "{answer.front.text} was in front, riding {answer.direction.text}",
-    "{rear_wheel} Ahead of it, trail {answer.front.text} is always {solved.wheelbase} mm away, which is the bicycle’s length. Behind it, {behind.text}.",
-    "Key to puzzle {solved.number}",
-    set_note,
-    body,
-  )
+// Lays the arrows that go the rider's way over those that go the other way.
+pub fn arrow_layers(right: [Html], reversed: [Html]) -> Html {
+  """
+
+    <g id="reversed">{reversed}</g>
+    <g id="right">{right}</g>
+
+    """
 }
 
 fn measured_line(line: Line, verdict: Verdict, size: F64) -> Html {

@@ -2,6 +2,7 @@
 import markup
 import vectors { vec2 }
 import ./drawing { mm }
+import ./page { below_picture, left_margin }
 import ./puzzle { Number }
 import ./ruler { Choice, Direction, Letter, Tracks }
 
@@ -9,25 +10,13 @@ pub const diagram: Html = embed "diagram.html"
 
 pub fn draw(number: Number, tracks: Tracks, set_note: Str = "") -> Html uses nothing {
   body: Html = """
-    <g transform="translate({mm(drawing.picture_left)} {mm(drawing.picture_top)})">
-    {drawing.picture(tracks)}
-    {drawing.letters(tracks)}</g>{loop_note(tracks)}
-    <g transform="translate(14.5 153)">{diagram}</g>
-    <g transform="translate(72 153)">{instructions()}</g>
-    <g transform="translate(202 153)">{answer_form()}</g>
+    {page.large_picture(tracks)}{loop_note(tracks)}
+    {page.place(left_margin, below_picture, diagram)}
+    {page.place(72.0, below_picture, instructions())}
+    {page.place(202.0, below_picture, answer_form())}
     """
 
-  page(number, set_note, body)
-}
-
-pub fn page(number: Number, set_note: Str, body: Html) -> Html {
-  drawing.page(
-    "Which way did it ride?",
-    "A bicycle rolled through wet paint and left these two trails. Which is the front wheel’s, and which way was the rider going?",
-    "Puzzle {number}",
-    set_note,
-    body,
-  )
+  page.sheet(number, set_note, body)
 }
 
 // It's the same for either trail, so that it doesn't tell which is the rear wheel's.
