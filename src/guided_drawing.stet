@@ -1,7 +1,7 @@
 // The parts of the SVG that a guided sheet and its key share. One unit is one millimeter.
 import markup
 import vectors { vec2 }
-import ./drawing { mm }
+import ./drawing { ink_color, mm }
 import ./guided { Markings }
 import ./ink { guide_reach }
 import ./page
@@ -25,7 +25,7 @@ fn guide(along: Ruler) -> Html {
   (from, to) = (along.mark(-guide_reach), along.mark(guide_reach))
   """
     <path d="M{mm(from.x)},{mm(from.y)} L{mm(to.x)},{mm(to.y)}" stroke="#ffffff" stroke-width="0.7"/>
-    <line x1="{mm(from.x)}" y1="{mm(from.y)}" x2="{mm(to.x)}" y2="{mm(to.y)}" stroke="#23262d" stroke-width="0.3"/>
+    <line x1="{mm(from.x)}" y1="{mm(from.y)}" x2="{mm(to.x)}" y2="{mm(to.y)}" stroke="{ink_color}" stroke-width="0.3"/>
     {end_mark(:leftward, from)}
     {end_mark(:rightward, to)}
     <circle cx="{mm(along.from.x)}" cy="{mm(along.from.y)}" r="1" stroke="#ffffff" stroke-width="0.3"/>
@@ -34,13 +34,14 @@ fn guide(along: Ruler) -> Html {
 }
 
 // The two marks are equally heavy, and neither points anywhere, so neither looks like the answer.
+// With its outline, each has to fit in `ink.mark_radius`.
 fn end_mark(direction: Direction, center: Point) -> Html {
   match direction {
     :rightward => """
-      <rect x="{mm(center.x - 1.0)}" y="{mm(center.y - 1.0)}" width="2" height="2" fill="#ffffff" stroke="#23262d" stroke-width="0.3"/>
+      <rect x="{mm(center.x - 1.0)}" y="{mm(center.y - 1.0)}" width="2" height="2" fill="#ffffff" stroke="{ink_color}" stroke-width="0.3"/>
       """
     :leftward => """
-      <circle cx="{mm(center.x)}" cy="{mm(center.y)}" r="1.13" fill="#ffffff" stroke="#23262d" stroke-width="0.3"/>
+      <circle cx="{mm(center.x)}" cy="{mm(center.y)}" r="1.13" fill="#ffffff" stroke="{ink_color}" stroke-width="0.3"/>
       """
   }
 }
@@ -72,7 +73,7 @@ pub fn cell_center(choice: Choice, column: Int) -> Point {
 }
 
 pub fn tick_box_corner(choice: Choice) -> Point {
-  vec2(tick_box_left, row_top(choice) + cell_height / 2.0 - 2.0)
+  vec2(tick_box_left, row_top(choice) + (cell_height - drawing.tick_box_side) / 2.0)
 }
 
 fn column_names(front: Letter) -> List<Html> {
@@ -89,7 +90,7 @@ fn empty_row(choice: Choice) -> Html {
   """
     {drawing.letter_disc(choice.front, vec2(2.8, middle))}<text x="7.3" y="{mm(middle + 1.3)}">in front, {choice.direction.text}</text>
     {half_guide(choice.direction, vec2(cells_left - 4.5, middle))}
-    {List.filled_by(spots.per_trail, column => empty_cell(column, top))}<rect x="{mm(box.x)}" y="{mm(box.y)}" width="4" height="4" rx="0.6" fill="none" stroke="#23262d" stroke-width="0.35"/>
+    {List.filled_by(spots.per_trail, column => empty_cell(column, top))}{drawing.tick_box(box.x, box.y)}
 
     """
 }
@@ -99,7 +100,7 @@ fn half_guide(direction: Direction, middle: Point) -> Html {
   half = vec2(2.0 * direction.sign, 0.0)
   (spot, end) = (middle - half, middle + half)
   """
-    <path d="M{mm(spot.x)},{mm(spot.y)} H{mm(end.x)}" stroke="#23262d" stroke-width="0.3"/>
+    <path d="M{mm(spot.x)},{mm(spot.y)} H{mm(end.x)}" stroke="{ink_color}" stroke-width="0.3"/>
     <circle cx="{mm(spot.x)}" cy="{mm(spot.y)}" r="0.7"/>{end_mark(direction, end)}
     """
 }

@@ -1,10 +1,9 @@
 // The key to a guided sheet. It has the same picture and the same table, filled in.
 import markup
-import ./drawing { mm }
+import ./drawing { Verdict, mm }
 import ./guided { Guided }
 import ./guided_drawing
 import ./key_layout { Arrow }
-import ./key_sheet { Verdict }
 import ./page { Behind, below_picture, left_margin }
 import ./ruler { Choice, Direction }
 
@@ -41,7 +40,7 @@ pub fn draw(made: Guided, set_note: Str = "") -> Html uses nothing {
   }
 
   markings = guided_drawing.guides_and_names(solved.tracks, made.markings)
-  layers = key_sheet.arrow_layers(
+  layers = drawing.arrow_layers(
     right: arrows(made.arrows, solved.answer.direction, :passed),
     reversed: arrows(made.arrows, solved.answer.direction.opposite(), :failed),
   )
@@ -61,7 +60,7 @@ pub fn draw(made: Guided, set_note: Str = "") -> Html uses nothing {
 fn arrows(placed: [Arrow], direction: Direction, verdict: Verdict) -> List<Html> {
   placed
     .filter(arrow => arrow.direction == direction)
-    .map(arrow => key_sheet.arrow(arrow.line, verdict, 1.0, arrow.label_center))
+    .map(arrow => drawing.arrow(arrow.line, verdict, 1.0, arrow.label_center))
 }
 
 fn explanation(answer: Choice) -> Html {

@@ -1,18 +1,18 @@
 // The sheet that a beginner gets. It's drawn from the trails and the spots alone, so it can't show
 // the answer.
 import markup
+import ./drawing
 import ./guided { Markings }
 import ./guided_drawing
 import ./page { below_picture, left_margin }
 import ./puzzle { Number }
-import ./puzzle_sheet
 import ./ruler { Tracks }
 
 pub fn draw(number: Number, tracks: Tracks, markings: Markings, set_note: Str = "") -> Html
     uses nothing {
   body: Html = """
     {page.large_picture(tracks, guided_drawing.guides_and_names(tracks, markings))}
-    {page.place(left_margin, below_picture, puzzle_sheet.diagram)}
+    {page.place(left_margin, below_picture, drawing.bicycle_diagram())}
     {page.place(63.0, below_picture, instructions())}
     {guided_drawing.readings_table("Your readings", filled_rows: [], length: "________")}
     """

@@ -1,17 +1,11 @@
 // The answer key. Its large picture is the same size as the puzzle's, so a ruler can check it.
 import markup
-import ./drawing { mm }
+import ./drawing { Verdict, mm }
 import ./evidence
+import ./ink
 import ./page { left_margin, right_margin }
 import ./puzzle { Puzzle }
-import ./ride { Point }
 import ./ruler { Choice, Line, Tracks }
-
-// A passing line has a solid label and a failing one a hollow label, to tell them apart in gray.
-pub table Verdict | color: Str | label_fill: Str | label_ink: Str {
-  passed          | "#14784a"  | "#14784a"       | "#ffffff"
-  failed          | "#c2312d"  | "#ffffff"       | "#c2312d"
-}
 
 const panels_top = 152.0
 const small_scale = 0.32
@@ -47,7 +41,7 @@ pub fn draw(solved: Puzzle, set_note: Str = "") -> Html uses nothing {
   }
 
   (answer, lines) = (solved.answer, solved.evidence)
-  arrows = arrow_layers(
+  arrows = drawing.arrow_layers(
     right: lines.right.map(line => measured_line(line, :passed, 1.0)),
     reversed: lines.reversed.map(line => measured_line(line, :failed, 1.0)),
   )
@@ -65,43 +59,9 @@ pub fn draw(solved: Puzzle, set_note: Str = "") -> Html uses nothing {
   page.key(solved, rear_wheel, :unequal, set_note, body)
 }
 
-// Lays the arrows that go the rider's way over those that go the other way.
-pub fn arrow_layers(right: [Html], reversed: [Html]) -> Html {
-  """
-
-    <g id="reversed">{reversed}</g>
-    <g id="right">{right}</g>
-
-    """
-}
-
 fn measured_line(line: Line, verdict: Verdict, size: F64) -> Html {
-  arrow(line, verdict, size, line.ruler.mark((line.length - 1.2 * size) / 2.0))
-}
-
-// Draws a dot on the rear trail, and an arrow from it that's labeled with its reading. A white
-// border keeps the arrow visible where it runs along the paint.
-pub fn arrow(line: Line, verdict: Verdict, size: F64, label_center: Point?) -> Html {
-  (from, end) = (line.ruler.from, line.end())
-  neck = line.ruler.mark(line.length - 2.4 * size)
-  barb = line.ruler.toward.perpendicular() * (0.9 * size)
-  head = [end, neck + barb, neck - barb].map(corner => "{mm(corner.x)},{mm(corner.y)}").join(" ")
-  dashes = if line.reading is none { "{mm(1.4 * size)} {mm(size)}" } else { "none" }
-  """
-
-    <path d="M{mm(from.x)},{mm(from.y)} L{mm(neck.x)},{mm(neck.y)}" stroke="#ffffff" stroke-width="{mm(0.9 * size)}"/>
-    <line x1="{mm(from.x)}" y1="{mm(from.y)}" x2="{mm(end.x)}" y2="{mm(end.y)}" stroke="{verdict.color}" stroke-width="{mm(0.45 * size)}" stroke-dasharray="{dashes}"/>
-    <polygon points="{head}" fill="{verdict.color}"/>
-    <circle cx="{mm(from.x)}" cy="{mm(from.y)}" r="{mm(size)}" stroke="#ffffff" stroke-width="{mm(0.3 * size)}"/>
-    {label(line, verdict, size, label_center)}
-    """
-}
-
-fn label(line: Line, verdict: Verdict, size: F64, place: Point?) -> Html {
-  (some(reading), some(center)) = (line.reading, place) else return ""
-  """
-    <g transform="translate({mm(center.x)} {mm(center.y)}) scale({mm(size)})"><rect x="-2.9" y="-2" width="5.8" height="4" rx="2" fill="{verdict.label_fill}" stroke="{verdict.color}" stroke-width="0.3"/><text y="1.15" font-size="3.2" font-weight="bold" text-anchor="middle" fill="{verdict.label_ink}">{reading}</text></g>
-    """
+  middle = line.ruler.mark((line.length - ink.arrowhead_length / 2.0 * size) / 2.0)
+  drawing.arrow(line, verdict, size, label_center: middle)
 }
 
 fn heading(choice: Choice, verdict: Verdict, finding: Str) -> Html {

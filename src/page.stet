@@ -1,7 +1,7 @@
 // What's around the drawing on every page: its size, its margins and its headings. One unit is one
 // millimeter.
 import markup
-import ./drawing { mm }
+import ./drawing { ink_color, mm }
 import ./puzzle { Number, Puzzle }
 import ./ruler { Tracks }
 
@@ -49,7 +49,7 @@ pub fn key(solved: Puzzle, rear_wheel: Str, behind: Behind, set_note: Str, body:
 // `set_note` gives the page's place in a set. It's empty for a page by itself.
 pub fn frame(title: Str, subtitle: Str, corner_note: Str, set_note: Str, body: Html) -> Html {
   """
-    <svg xmlns="http://www.w3.org/2000/svg" width="{page_width}mm" height="{page_height}mm" viewBox="0 0 {page_width} {page_height}" font-family="Helvetica, Arial, sans-serif" font-size="3.6" fill="#23262d">
+    <svg xmlns="http://www.w3.org/2000/svg" width="{page_width}mm" height="{page_height}mm" viewBox="0 0 {page_width} {page_height}" font-family="Helvetica, Arial, sans-serif" font-size="3.6" fill="{ink_color}">
     <title>{title} ({corner_note})</title>
     {print_style}<rect width="{page_width}" height="{page_height}" fill="#ffffff"/>
     <text x="{mm(left_margin)}" y="16" font-size="8" font-weight="bold">{title}</text>

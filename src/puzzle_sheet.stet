@@ -4,14 +4,12 @@ import vectors { vec2 }
 import ./drawing { mm }
 import ./page { below_picture, left_margin }
 import ./puzzle { Number }
-import ./ruler { Choice, Direction, Letter, Tracks }
-
-pub const diagram: Html = embed "diagram.html"
+import ./ruler { Choice, Tracks, choices }
 
 pub fn draw(number: Number, tracks: Tracks, set_note: Str = "") -> Html uses nothing {
   body: Html = """
     {page.large_picture(tracks)}{loop_note(tracks)}
-    {page.place(left_margin, below_picture, diagram)}
+    {page.place(left_margin, below_picture, drawing.bicycle_diagram())}
     {page.place(72.0, below_picture, instructions())}
     {page.place(202.0, below_picture, answer_form())}
     """
@@ -43,22 +41,16 @@ fn instructions() -> Html {
 }
 
 fn answer_form() -> Html {
-  var rows = List<Html>()
-  for letter in Letter.all {
-    for direction in Direction.all {
-      rows.push(tick_box(Choice { front: letter, direction }, 6.5 + 7.5 * F64(rows.size)))
-    }
-  }
-
+  rows = List.filled_by(choices.size, i => answer_row(choices[i], 6.5 + 7.5 * F64(i)))
   """
     <text font-size="4.2" font-weight="bold">Your answer</text>
     {rows}<text y="41">The bicycle is ________ mm long.</text>
     """
 }
 
-fn tick_box(choice: Choice, y: F64) -> Html {
+fn answer_row(choice: Choice, y: F64) -> Html {
   """
-    <rect y="{mm(y - 2.0)}" width="4" height="4" rx="0.6" fill="none" stroke="#23262d" stroke-width="0.35"/>
+    {drawing.tick_box(none, y - drawing.tick_box_side / 2.0)}
     {drawing.letter_disc(choice.front, vec2(9.5, y))}<text x="14" y="{mm(y + 1.3)}">in front, riding {choice.direction.text}</text>
 
     """
