@@ -27,11 +27,14 @@ pub fn Entry.solved(self) -> read Puzzle {
   }
 }
 
+// A number's puzzle with its spots, or none if it has no spots. Only claims use this.
+pub spec fn own_guided(number: Number) -> Guided? { guided.make(puzzle.make(number)) }
+
 // Whether this is the puzzle that its number makes, with that puzzle's own spots if it's guided.
 pub spec fn Entry.is_genuine(self) -> Bool {
   identical(@solved(), puzzle.make(@solved().number))
     and if self is :guided(made) {
-      guided.make(made.solved) is some(own) and identical(own, made)
+      own_guided(made.solved.number) is some(own) and identical(own, made)
     }
 }
 
