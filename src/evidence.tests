@@ -17,8 +17,8 @@ test "a line reads the distance to the trail, unless that would be hard to see" 
 test "every line lies along its choice's rear trail, and ends on the other" (
   number: puzzle.Number,
 ) {
-  made = puzzle.make(number)
-  (answer, lines) = (made.answer, made.evidence)
+  solved = puzzle.make(number)
+  (answer, lines) = (solved.answer, solved.evidence)
   for (choice, drawn) in [
     (answer, lines.right),
     (answer.reversed(), lines.reversed),
@@ -26,22 +26,22 @@ test "every line lies along its choice's rear trail, and ends on the other" (
     (answer.swapped().reversed(), lines.swapped_and_reversed),
   ] {
     for line in drawn {
-      expect made.tracks.rulers(choice).has(line.ruler)
+      expect solved.tracks.rulers(choice).has(line.ruler)
       expect trail.distance_to_edge(line.end()) > 0.0
-      miss = made.tracks.trail(choice.front).distance_to(line.end())
+      miss = solved.tracks.trail(choice.front).distance_to(line.end())
       expect if line.reading is none { miss >= 3.0 } else { miss < 1e-6 }
     }
   }
 }
 
 test "no line in the wrong direction reads the bicycle's length" {
-  made = puzzle.make(each(1..=10))
-  expect made.evidence.reversed.all(line => line.reading != made.wheelbase)
+  solved = puzzle.make(each(1..=10))
+  expect solved.evidence.reversed.all(line => line.reading != solved.wheelbase)
 }
 
 test "lines don't settle a puzzle if they're too few, or disagree with the answer" {
-  made = puzzle.make(1)
-  lines = made.evidence
+  solved = puzzle.make(1)
+  lines = solved.evidence
   spoiled = each(
     Evidence { ..lines, right: copy lines.right[..3] },
     Evidence { ..lines, right: lines.right + lines.reversed },
@@ -50,7 +50,7 @@ test "lines don't settle a puzzle if they're too few, or disagree with the answe
     Evidence { ..lines, swapped_and_reversed: [] },
   )
 
-  expect not spoiled.settles(made.tracks, made.answer, made.wheelbase)
+  expect not spoiled.settles(solved.tracks, solved.answer, solved.wheelbase)
 }
 
 // Describes all that's decided about one ride, whether or not it would become a puzzle.

@@ -20,7 +20,7 @@ pub data Markings { spots: Spots, names: List<Name> }
 
 // Returns none if no spots are found.
 pub fn make(solved: Puzzle) -> Guided? uses nothing {
-  claim if result is some(made) { identical(made.solved, solved) }
+  claim if result is some(marked) { identical(marked.solved, solved) }
 
   (tracks, answer, wheelbase) = (solved.tracks, solved.answer, solved.wheelbase)
   for chosen in spot_search.proposals(tracks, answer, wheelbase) {

@@ -4,18 +4,18 @@ import crc
 // the time.
 test "few numbers are refused, and the pattern of the spots doesn't point to the answer" {
   set_time_limit(300s)
-  var made_count = 0, wins = [0; 4]
+  var marked_count = 0, wins = [0; 4]
   for number in 200..400 {
-    made = make(puzzle.make(number)) else continue
-    (tracks, answer) = (made.solved.tracks, made.solved.answer)
+    marked = make(puzzle.make(number)) else continue
+    (tracks, answer) = (marked.solved.tracks, marked.solved.answer)
 
     // These are measured from the middle of the picture, the way that the rider went.
     [front, rear] = [answer.front, answer.front.other()].map(letter => {
-      guides = made.markings.spots.guides(tracks, letter)
+      guides = marked.markings.spots.guides(tracks, letter)
       guides.map(guide => (guide.from.x - 125.0) * answer.direction.sign).sorted()
     }) else panic("there are two trails")
 
-    made_count += 1
+    marked_count += 1
     for guess, is_right in [
       (front + rear).sum() > 0.0,
       max(front[3], rear[3]) > -min(front[0], rear[0]),
@@ -26,7 +26,7 @@ test "few numbers are refused, and the pattern of the spots doesn't point to the
     }
   }
 
-  expect made_count >= 196
+  expect marked_count >= 196
   expect wins.all(count => 75 <= count <= 125)
 }
 
@@ -37,7 +37,7 @@ test "numbers keep their spots" {
   var checksum: u32 = 0
   for number in 300..360 {
     checksum = crc.crc32(checksum, match make(puzzle.make(number)) {
-      some(made) => "{made.markings.spots.a} {made.markings.spots.b}"
+      some(marked) => "{marked.markings.spots.a} {marked.markings.spots.b}"
       none => "refused"
     })
   }

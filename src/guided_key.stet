@@ -7,13 +7,13 @@ import ./key_layout { Arrow }
 import ./page { Behind, below_picture, left_margin }
 import ./ruler { Choice, Direction }
 
-pub fn draw(made: Guided, set_note: Str = "") -> Html uses nothing {
+pub fn draw(marked: Guided, set_note: Str = "") -> Html uses nothing {
   // A row has the readings at the sheet's spots. Only the answer's is ticked, and only it has four
   // equal lengths.
   claim before filled_row(choice, readings, verdict) {
-    readings == made.markings.spots.row(made.solved.tracks, choice)
+    readings == marked.markings.spots.row(marked.solved.tracks, choice)
       and readings.size == 4
-      and (verdict is :passed) == (choice == made.solved.answer)
+      and (verdict is :passed) == (choice == marked.solved.answer)
       and (verdict is :passed)
         == every each in readings { each is not none and each == readings[0] }
   }
@@ -21,7 +21,7 @@ pub fn draw(made: Guided, set_note: Str = "") -> Html uses nothing {
   // It says that the lengths behind the rear wheel disagree if two of them are 10 mm apart.
   // Otherwise it says that a ruler misses, and one does.
   claim before page.key(_, _, behind, _, _) {
-    spec row = made.markings.spots.row(made.solved.tracks, made.solved.answer.reversed())
+    spec row = marked.markings.spots.row(marked.solved.tracks, marked.solved.answer.reversed())
     (behind is :unequal) == (any short in row {
       any long in row {
         short is some(low) and long is some(high) and high - low >= 10
@@ -32,17 +32,17 @@ pub fn draw(made: Guided, set_note: Str = "") -> Html uses nothing {
       }
   }
 
-  solved = made.solved
+  solved = marked.solved
   var rows = List<Html>()
   for choice in ruler.choices {
     verdict: Verdict = if choice == solved.answer { :passed } else { :failed }
-    rows.push(filled_row(choice, made.markings.spots.row(solved.tracks, choice), verdict))
+    rows.push(filled_row(choice, marked.markings.spots.row(solved.tracks, choice), verdict))
   }
 
-  markings = guided_drawing.guides_and_names(solved.tracks, made.markings)
+  markings = guided_drawing.guides_and_names(solved.tracks, marked.markings)
   layers = drawing.arrow_layers(
-    right: arrows(made.arrows, solved.answer.direction, :passed),
-    reversed: arrows(made.arrows, solved.answer.direction.opposite(), :failed),
+    right: arrows(marked.arrows, solved.answer.direction, :passed),
+    reversed: arrows(marked.arrows, solved.answer.direction.opposite(), :failed),
   )
 
   body: Html = """
@@ -52,7 +52,7 @@ pub fn draw(made: Guided, set_note: Str = "") -> Html uses nothing {
     """
 
   rear_wheel = "Each spot on trail {solved.answer.front.other().text} is the rear wheel."
-  red_row = made.markings.spots.row(solved.tracks, solved.answer.reversed())
+  red_row = marked.markings.spots.row(solved.tracks, solved.answer.reversed())
   behind: Behind = if ruler.has_spread(red_row) { :unequal } else { :miss }
   page.key(solved, rear_wheel, behind, set_note, body)
 }

@@ -95,10 +95,10 @@ fn draw(command: Command) -> Text {
       and identical(solved, puzzle.make(solved.number))
   }
 
-  claim before guided_key.draw(made, _) {
-    command.may_draw_key(made.solved.number, is_guided: true)
-      and own_guided(made.solved.number) is some(own)
-      and identical(made, own)
+  claim before guided_key.draw(marked, _) {
+    command.may_draw_key(marked.solved.number, is_guided: true)
+      and own_guided(marked.solved.number) is some(own)
+      and identical(marked, own)
   }
 
   // A set and its answers are drawn from the same puzzles. The set has the example that was asked
@@ -118,8 +118,8 @@ fn draw(command: Command) -> Text {
 
   match command {
     :puzzle(given, page) if page.guided => {
-      made = if given is some(number) { with_spots(number) } else { random_with_spots() }
-      guided_sheet.draw(made.solved.number, made.solved.tracks, made.markings).xml()
+      marked = if given is some(number) { with_spots(number) } else { random_with_spots() }
+      guided_sheet.draw(marked.solved.number, marked.solved.tracks, marked.markings).xml()
     }
     :puzzle(given, _) => {
       number = given else random_number()
@@ -198,7 +198,7 @@ fn with_spots(number: Number) -> Guided {
 
 fn random_with_spots() -> Guided {
   loop {
-    if make_guided(random_number()) is some(made) { return made }
+    if make_guided(random_number()) is some(marked) { return marked }
   }
 }
 

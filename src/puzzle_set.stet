@@ -22,7 +22,7 @@ pub fn Entry.level(self) -> Level {
 
 pub fn Entry.solved(self) -> read Puzzle {
   match self {
-    :guided(made) => made.solved
+    :guided(marked) => marked.solved
     :plain(solved) | :looped(solved) => solved
   }
 }
@@ -33,8 +33,8 @@ pub spec fn own_guided(number: Number) -> Guided? { guided.make(puzzle.make(numb
 // Whether this is the puzzle that its number makes, with that puzzle's own spots if it's guided.
 pub spec fn Entry.is_genuine(self) -> Bool {
   identical(@solved(), puzzle.make(@solved().number))
-    and if self is :guided(made) {
-      own_guided(made.solved.number) is some(own) and identical(own, made)
+    and if self is :guided(marked) {
+      own_guided(marked.solved.number) is some(own) and identical(own, marked)
     }
 }
 
@@ -74,8 +74,8 @@ pub fn includes(entries: [Entry], number: Number) -> Bool {
 fn entry_for(take solved: Puzzle, entries: [Entry], per_level: PerLevel) -> Entry? {
   if solved.tracks.trail(solved.answer.front.other()).crosses_itself() {
     if has_room(entries, :looped, per_level) { :looped(solved) } else { none }
-  } else if has_room(entries, :guided, per_level) and guided.make(solved) is some(made) {
-    :guided(made)
+  } else if has_room(entries, :guided, per_level) and guided.make(solved) is some(marked) {
+    :guided(marked)
   } else if has_room(entries, :plain, per_level) {
     :plain(solved)
   } else {

@@ -36,7 +36,7 @@ data Turn { angle: F64, middle: F64, length: F64 }
 
 data Course { sways: List<Sway>, turn: Turn? }
 
-// Returns none if the course that was drawn bends too sharply to ride.
+// Returns none if the random course bends too sharply to ride.
 pub fn invent(edit rng: random.Rng, route: Route) -> Ride? {
   wheelbase: Wheelbase = rng.between(shortest_wheelbase, longest_wheelbase)
   follow(random_course(edit rng, route, F64(wheelbase)), wheelbase)

@@ -17,8 +17,8 @@ pub fn plain_sheet_source(number: Number) -> Text {
 
 // Returns none if the number has no spots.
 pub fn guided_sheet_source(number: Number) -> Text? {
-  made = try guided.make(puzzle.make(number))
-  guided_sheet.draw(number, made.solved.tracks, made.markings).xml()
+  marked = try guided.make(puzzle.make(number))
+  guided_sheet.draw(number, marked.solved.tracks, marked.markings).xml()
 }
 
 pub fn plain_sheet(number: Number) -> Page { paper.print(plain_sheet_source(number)) }
@@ -32,9 +32,9 @@ pub fn plain_pages(number: Number) -> (Page, Page) {
 
 // Returns the guided sheet and its key, or none if the number has no spots.
 pub fn try_guided_pages(number: Number) -> (Page, Page)? {
-  made = try guided.make(puzzle.make(number))
-  sheet = guided_sheet.draw(number, made.solved.tracks, made.markings)
-  (paper.print(sheet.xml()), paper.print(guided_key.draw(made).xml()))
+  marked = try guided.make(puzzle.make(number))
+  sheet = guided_sheet.draw(number, marked.solved.tracks, marked.markings)
+  (paper.print(sheet.xml()), paper.print(guided_key.draw(marked).xml()))
 }
 
 pub fn guided_pages(number: Number) -> (Page, Page) {

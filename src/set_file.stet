@@ -15,8 +15,8 @@ const style: Html = embed "set_style.html"
 // The file that the club gets. A worked example comes first, and isn't counted in the notes.
 pub fn sheets(start: Number, entries: [Entry], example: Guided? = none) -> Html uses nothing {
   var pages = List.filled_by(entries.size, i => sheet(entries[i], note(start, i, entries.size)))
-  if example is some(made) {
-    pages.insert(0, guided_key.draw(made, "Set {start}, worked example"))
+  if example is some(marked) {
+    pages.insert(0, guided_key.draw(marked, "Set {start}, worked example"))
   }
 
   document("Which way did it ride? (Set {start})", pages)
@@ -33,14 +33,14 @@ fn note(start: Number, index: Int, count: Int) -> Text { "Set {start}, {index + 
 fn sheet(entry: Entry, set_note: Str) -> Html {
   (number, tracks) = (entry.solved().number, entry.solved().tracks)
   match entry {
-    :guided(made) => guided_sheet.draw(number, tracks, made.markings, set_note)
+    :guided(marked) => guided_sheet.draw(number, tracks, marked.markings, set_note)
     :plain(_) | :looped(_) => puzzle_sheet.draw(number, tracks, set_note)
   }
 }
 
 fn key(entry: Entry, set_note: Str) -> Html {
   match entry {
-    :guided(made) => guided_key.draw(made, set_note)
+    :guided(marked) => guided_key.draw(marked, set_note)
     :plain(solved) | :looped(solved) => key_sheet.draw(solved, set_note)
   }
 }

@@ -36,10 +36,10 @@ test "a ruler on the printed example reads what its table says" {
 
 test "only a plain sheet says that a trail runs back along itself" {
   set_time_limit(120s)
-  (entries, made) = (puzzle_set.choose(1855, 2), with_spots(2767))
-  pages = pages_in(sheets(1855, entries, made).text())
+  (entries, marked) = (puzzle_set.choose(1855, 2), with_spots(2767))
+  pages = pages_in(sheets(1855, entries, marked).text())
     + pages_in(answers(1855, entries).text())
-    + [guided_sheet.draw(2767, made.solved.tracks, made.markings).xml()]
+    + [guided_sheet.draw(2767, marked.solved.tracks, marked.markings).xml()]
 
   noted = pages.filter(page => page.contains("runs back along itself"))
   expect noted.map(page => texts_in(page)[2..4].join(" | ")) == ["Puzzle 1855 | Set 1855, 5 of 6"]

@@ -6,7 +6,7 @@ import ./ruler { Choice, Letter, Tracks }
 import ./spots { Spots, per_trail }
 import ./trail
 
-const draw_count = 4000
+const attempt_count = 4000
 
 data Candidate { letter: Letter, at: Int, place: Point }
 
@@ -19,13 +19,13 @@ pub fn proposals(tracks: Tracks, answer: Choice, wheelbase: Int) -> List<Spots> 
       or reading.of(tracks.ruler_at(answer, each.at), tracks.trail(answer.front)) == wheelbase
   })
 
-  var rng = random.new(0), drawn = List<(F64, Spots)>()
-  for _ in 0..draw_count {
-    proposal = draw(edit rng, candidates) else continue
-    drawn.push((unevenness(proposal, tracks), proposal))
+  var rng = random.new(0), scored = List<(F64, Spots)>()
+  for _ in 0..attempt_count {
+    proposal = pick_at_random(edit rng, candidates) else continue
+    scored.push((unevenness(proposal, tracks), proposal))
   }
 
-  drawn.sorted_by(each => each.0).map(each => each.1)
+  scored.sorted_by(each => each.0).map(each => each.1)
 }
 
 fn usable_places(tracks: Tracks) -> List<Candidate> {
@@ -39,8 +39,8 @@ fn usable_places(tracks: Tracks) -> List<Candidate> {
   candidates
 }
 
-// Picks spots at random. Returns none if the first ones leave no room for the rest.
-fn draw(edit rng: random.Rng, take candidates: List<Candidate>) -> Spots? {
+// Returns none if the first spots leave no room for the rest.
+fn pick_at_random(edit rng: random.Rng, take candidates: List<Candidate>) -> Spots? {
   var a = List<Int>(), b = List<Int>()
   for _ in 0..2 * per_trail {
     picked = try rng.choice(candidates)
