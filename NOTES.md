@@ -40,6 +40,7 @@ Guided sheets:
   trail and 8 mm from the picture's edges.
 - A reading runs from a spot to the first meeting with the other trail, to the nearest millimeter.
   It's a miss if the ruler leaves the picture or passes 100 mm first.
+- A guide has a square at its end for left to right, and a ring at the other.
 - Turning a ruler up to 2 degrees moves its length by 3 mm at most, and never makes or removes a miss.
 - No reading is under 8 mm, or within 0.1 mm of a half, and none ends under a dot or a guide's mark.
 
