@@ -29,6 +29,8 @@ The trails and the ruler test:
 - A bicycle is a whole number of millimeters long on the page, from 24 to 34. The plain sheet says
   only that it's under 100.
 - Lengths and misses are measured to the middle of the paint, which is 1.3 mm wide.
+- In gray, trail A is dark, B is light and their mix is halfway. Elsewhere a trail has one even color,
+  also where it crosses itself. A key's arrows, dots and labels lie over the paint.
 - Both trails cross the picture from its left edge to its right edge, once, so "left to right" has
   one meaning even when the ride loops, unless a trail runs back along itself.
 - In the ruler test, any place where the ruler meets the other trail counts, and not just the first.

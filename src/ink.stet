@@ -1,7 +1,6 @@
 // The room that things take up in a guided picture, and whether text fits among them.
 //
-// Spots are discarded if their names or labels don't fit, so a change here can move a number's
-// spots.
+// Spots are discarded if their text doesn't fit, so a change here can move a number's spots.
 import vectors { vec2 }
 import ./ride { Point }
 import ./ruler { Ruler }

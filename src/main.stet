@@ -76,8 +76,7 @@ claim never uses guided_key.draw except [draw]
 fn draw(command: Command) -> Text {
   claim if fails { command.may_be_refused() }
 
-  // Each page is one that the command calls for, and shows the puzzle whose number is printed on
-  // it.
+  // Each page is one that the command calls for, and shows its own number's puzzle.
   claim before puzzle_sheet.draw(number, tracks, _) {
     command.may_draw_sheet(number, is_guided: false)
       and identical(tracks, puzzle.make(number).tracks)

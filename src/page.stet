@@ -1,5 +1,4 @@
-// What's around the drawing on every page: its size, its margins and its headings. One unit is one
-// millimeter.
+// What's around the drawing on every page: its size, margins and headings, in millimeters.
 import markup
 import ./drawing { ink_color, mm }
 import ./puzzle { Number, Puzzle }
